@@ -1,0 +1,27 @@
+# Notes
+
+## Open questions about the spec
+Each has the answer that the program gives today.
+
+- **Who is the host?** Whoever starts the server. It has one room, with one game at a time.
+- **May a word go more than once round the ring?** No. It may cross the join, but it can't use a
+  letter twice, so `onion` can't be read on the ring `oni`.
+- **How short is a short stretch?** A move replaces at most 8 letters, and writes at most 16.
+- **What if the allowed length shrinks below the ring's?** Nothing is cut off. Until the ring fits,
+  every move has to shorten it, and if it's still too long when that round ends, the game is over.
+- **What does a wasteful move score?** Less than nothing. Otherwise a player could pad the ring for
+  free, and be paid for taking the padding out.
+- **What if a player's own earlier move made a word appear?** It still counts as already present.
+  Only the move that claims a word can score for its overlap.
+
+## Rules that must always hold
+1. Every claimed word stays readable clockwise, even one that crosses the join.
+2. A move that would lose words is refused, and I'm told exactly which ones. A refused move changes
+   nothing, and it's still my turn.
+3. Rotating the ring never changes whether my move is legal, or what it scores.
+4. I score the letters that I saved. A word that was already there earns nothing for its overlap,
+   and nobody can farm points by loosening the ring and tightening it again.
+5. The allowed length shrinks each round, and no move takes the ring past it.
+6. Only the player whose turn it is can move, and only a word from the host's list can be claimed,
+   once.
+7. A player who leaves, falls silent or stops reading can't hold up the rest of us.
