@@ -1,0 +1,85 @@
+// Handles one connection: it asks for a name, and then passes lines in and messages out.
+import net
+import shared_state
+import server/listener
+import ./command
+import ./room { Shared }
+
+const max_line_size = 1024
+
+// A member may be silent for as long as it takes to watch a game.
+const member_idle_timeout = 2h
+
+pub const options: listener.Options = listener.Options {
+  shutdown_timeout: 4s,
+  read_timeout: 60s,
+  files_per_connection: 0,
+}
+
+// However the connection ends, even in a panic, its Member is dropped, and that runs the cleanup.
+unique type Member { name: Text } cleanup leave(name)
+
+fn leave(name: Str) {
+  shared_state.change(Shared, (state, tx) => state.leave(edit tx, name))
+}
+
+pub fn handle_connection(edit connection: listener.Connection) {
+  connection.send("The Tightening Serpent. What's your name?\n")
+  member = admit(edit connection) else return
+  name = member.name
+  connection.idle_timeout = member_idle_timeout
+  loop {
+    outbox = shared_state.change(Shared, (state, _) => state.take_outbox(name))
+    connection.send(outbox.text)
+    if outbox.is_last { return }
+
+    connection.mark_idle()
+    line = connection.read_line_or(
+      max_line_size,
+      room.output_for(name),
+      () => shared_state.read(Shared, state => state.has_output(name)),
+    ) else continue
+
+    if line.trim().is_empty() { continue }
+    match command.parse(line) {
+      some(:quit) => return connection.send("Goodbye.\n")
+      some(:who) => shared_state.change(Shared, (state, tx) => state.list_members(edit tx, name))
+      none => shared_state.change(Shared, (state, tx) => state.tell(edit tx, name, "What?"))
+    }
+  }
+}
+
+// Asks until the client gives a name that's free. Returns none if the connection should close.
+fn admit(edit connection: listener.Connection) -> Member? {
+  loop {
+    connection.mark_idle()
+
+    // A line that isn't a name ends the connection, since it may be some other protocol's.
+    name = command.parse_name(connection.read_line(max_line_size)) else {
+      connection.send("A name is 1 to {command.max_name_size} letters or digits. Goodbye.\n")
+      return none
+    }
+
+    match shared_state.change(Shared, (state, tx) => state.enter(edit tx, name)) {
+      :entered => return Member { name }
+      :name_taken => connection.send("That name is taken. Try another.\n")
+      :room_full => {
+        connection.send("The room is full. Goodbye.\n")
+        return none
+      }
+    }
+  }
+}
+
+// The listener calls this whenever a connection ends, unless handle_connection returned normally.
+pub fn send_goodbye(socket: net.Conn, reason: listener.EndReason) {
+  message = match reason {
+    :full => "The server is full."
+    :draining => "The server is shutting down."
+    :idle => "You've been silent for too long."
+    :too_long => "That line is too long."
+    :stopped(_) | :closed | :aborted => return
+  }
+
+  _ = Net.write(socket, "{message} Goodbye.\n")
+}
