@@ -1,0 +1,72 @@
+// What a player can propose, and the ring that it would make. Positions here count from 1, as they
+// do for players.
+import ./ring { rotate, weld }
+
+pub const max_replaced = 8
+pub const max_written = 16
+
+// The letters clockwise from `first` to `last`, which cross the join if `last` is the smaller.
+pub data Span { first: Int, last: Int }
+
+pub type Place = after(Int) | over(Span)
+
+pub type Move =
+  | add(word: Text, place: Place, letters: Text)  // writes `letters` there, to claim `word`
+  | tighten(pieces: List<Span>)                   // makes a new ring of these pieces of the old
+
+pub fn Span.is_on(self, ring_size: Size) -> Bool {
+  1 <= @first <= ring_size and 1 <= @last <= ring_size
+}
+
+pub fn Span.size_on(self, ring_size: Size) -> Size {
+  require @is_on(ring_size)
+
+  if @first <= @last { @last - @first + 1 } else { ring_size - @first + 1 + @last }
+}
+
+pub fn Span.letters(self, ring: [u8]) -> List<u8> {
+  require @is_on(ring.size)
+
+  copy rotate(ring, @first - 1)[..@size_on(ring.size)]
+}
+
+// Returns the letters that writing here leaves alone, starting just after the place.
+pub fn Place.remainder(self, ring: [u8]) -> List<u8> {
+  match self {
+    :after(position) => rotate(ring, position)
+    :over(span) => copy rotate(ring, span.last)[..ring.size - span.size_on(ring.size)]
+  }
+}
+
+// Whether every position that the move names exists.
+pub fn Move.is_on(self, ring_size: Size) -> Bool {
+  match self {
+    :add(_, :after(position), _) => 1 <= position <= ring_size
+    :add(_, :over(span), _) => span.is_on(ring_size)
+    :tighten(pieces) => pieces.all(piece => piece.is_on(ring_size))
+  }
+}
+
+pub fn Move.is_short(self, ring_size: Size) -> Bool {
+  require @is_on(ring_size)
+
+  match self {
+    :add(_, :after(_), letters) => letters.size <= max_written
+    :add(_, :over(span), letters) => {
+      letters.size <= max_written and span.size_on(ring_size) <= max_replaced
+    }
+    :tighten(_) => true
+  }
+}
+
+// Returns the ring that the move would make. It starts with what the player wrote, or with their
+// first piece, so it doesn't depend on where the old ring's join was. The two ends of a tightened
+// ring aren't overlapped so far that it gets shorter than `longest_word`.
+pub fn Move.apply(self, ring: [u8], longest_word: Size) -> List<u8> {
+  require @is_on(ring.size)
+
+  match self {
+    :add(_, place, letters) => concat([letters.bytes, place.remainder(ring)])
+    :tighten(pieces) => weld(pieces.map(piece => piece.letters(ring)), longest_word)
+  }
+}
