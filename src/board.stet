@@ -1,0 +1,148 @@
+// The ring, the words that have been claimed on it, and the judging of a move.
+import ./move { Move }
+import ./ring { can_read, is_readable, rotate }
+
+pub type Board { pub readonly ring: List<u8>, pub readonly claimed: List<Text> }
+  // Every claimed word stays readable.
+  claim every word in @claimed { is_readable(@ring, word.bytes) }
+  claim @claimed.size > 0
+
+pub type Refusal =
+  | no_such_position
+  | stretch_too_long
+  | already_claimed
+  | would_lose(words: List<Text>)
+  | word_not_readable
+  | not_tighter
+  | too_long(size: Size)
+
+pub type Verdict = legal(ring: List<u8>, score: Int) | refused(Refusal)
+
+// The first word is the serpent's own, and nobody scores for it.
+pub fn Board.new(first_word: Str) -> Board {
+  require first_word.size > 0
+  claim result.ring == first_word.bytes and result.claimed == [first_word]
+
+  prove ring.reads_at(first_word.bytes, first_word.bytes, 0)
+  Board { ring: copy first_word.bytes, claimed: [first_word] }
+}
+
+// The letters that writing the claimed words out end to end would take, less those on the ring.
+pub spec fn Board.letters_saved(self) -> Int { @claimed.sum(word => word.size) - @ring.size }
+
+fn Board.longest_word(self) -> Size {
+  @claimed.map(word => word.size).max() else panic("a board has a word")
+}
+
+// The ring that the move would make, whether or not that's legal.
+pub fn Board.proposed(self, move: Move) -> List<u8> {
+  require move.is_on(@ring.size)
+
+  move.apply(@ring, @longest_word())
+}
+
+// Says what the move would do, when the ring is allowed `limit` letters.
+pub fn Board.judge(self, move: Move, limit: Int) -> Verdict {
+  // A move is legal exactly when it keeps all of these rules.
+  claim (result is :legal(_, _))
+    == (move.is_on(@ring.size)
+      and move.is_short(@ring.size)
+      and (every word in @claimed { is_readable(@proposed(move), word.bytes) })
+      and match move {
+        :add(word, _, _) => {
+          not @claimed.has(word)
+            and is_readable(@proposed(move), word.bytes)
+            and (@proposed(move).size <= limit or @proposed(move).size < @ring.size)
+        }
+        :tighten(_) => @proposed(move).size < @ring.size
+      })
+
+  // A word that was already present adds nothing to the score. Any other adds its letters.
+  claim if result is :legal(next, score) {
+    next == @proposed(move)
+      and if move is :add(word, _, _) and not is_readable(@ring, word.bytes) {
+        score == word.size + @ring.size - next.size
+      } else {
+        score == @ring.size - next.size
+      }
+  }
+
+  // The words that would be lost are named, all of them and no others. Only a move that can't be
+  // tried at all is refused for another reason first.
+  claim if result is :refused(:would_lose(lost)) {
+    lost.size > 0 and lost == @claimed.filter(word => not is_readable(@proposed(move), word.bytes))
+  }
+
+  claim if result is :refused(:word_not_readable | :not_tighter | :too_long(_)) {
+    every word in @claimed { is_readable(@proposed(move), word.bytes) }
+  }
+
+  if not move.is_on(@ring.size) { return :refused(:no_such_position) }
+  if not move.is_short(@ring.size) { return :refused(:stretch_too_long) }
+  if move is :add(word, _, _) and @claimed.has(word) { return :refused(:already_claimed) }
+
+  next = @proposed(move)
+  lost = @claimed.filter(word => not can_read(next, word.bytes))
+  if not lost.is_empty() { return :refused(:would_lose(lost)) }
+
+  shortened_by = @ring.size - next.size
+  match move {
+    :add(word, _, _) => {
+      if not can_read(next, word.bytes) { return :refused(:word_not_readable) }
+      if next.size > limit and shortened_by <= 0 { return :refused(:too_long(next.size)) }
+      :legal(
+        next,
+        if can_read(@ring, word.bytes) { shortened_by } else { word.size + shortened_by },
+      )
+    }
+    :tighten(_) => if shortened_by > 0 {
+      :legal(next, shortened_by)
+    } else {
+      :refused(:not_tighter)
+    }
+  }
+}
+
+// Makes a legal move, and returns its score.
+pub fn Board.play(edit self, move: Move, limit: Int) -> Int fails Refusal {
+  claim fails == ((old self).judge(move, limit) is :refused(_))
+  claim if fails { self == old self }
+  claim if succeeds {
+    (old self).judge(move, limit) is :legal(_, score) and result == score
+  }
+
+  // No word is ever unclaimed, or claimed twice.
+  claim if succeeds {
+    match move {
+      :add(word, _, _) => @claimed == old @claimed + [word] and not (old @claimed).has(word)
+      :tighten(_) => @claimed == old @claimed
+    }
+  }
+
+  // Nobody is paid for letters that weren't saved, and the ring never grows past its limit.
+  claim if succeeds { result <= @letters_saved() - (old self).letters_saved() }
+  claim if succeeds { @ring.size <= limit or @ring.size < old @ring.size }
+
+  match @judge(move, limit) {
+    :refused(refusal) => fail refusal
+    :legal(next, score) => {
+      claimed = if move is :add(word, _, _) { @claimed + [word] } else { @claimed }
+      self = headed(next, claimed)
+      score
+    }
+  }
+}
+
+// Turns the ring so that it starts at the first word, which keeps the players' picture steady.
+fn headed(letters: [u8], take claimed: List<Text>) -> Board {
+  proved require claimed.size > 0, every word in claimed { is_readable(letters, word.bytes) }
+  claim result.claimed == claimed and result.ring.size == letters.size
+
+  head = ring.find(letters, claimed[0].bytes) else panic("a claimed word is readable")
+  turned = rotate(letters, head)
+  prove every word in claimed { is_readable(turned, word.bytes) } by {
+    ring.rotation_keeps_words(letters, head, word.bytes)
+  }
+
+  Board { ring: turned, claimed }
+}

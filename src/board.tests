@@ -1,0 +1,70 @@
+import ./move { Span }
+
+fn span(first: Int, last: Int) -> Span { Span { first, last } }
+
+fn over(word: Str, first: Int, last: Int) -> Move { :add(word, :over(span(first, last)), word) }
+
+fn after(word: Str, position: Int) -> Move { :add(word, :after(position), word) }
+
+fn board_of(letters: Str, take claimed: List<Text>) -> Board { headed(letters.bytes, claimed) }
+
+test "a new word scores its overlap, even across the join" {
+  var board = Board("serpent")
+  expect board.play(over("toes", 7, 1), 40) == 2
+  expect board.ring == "serpentoe"
+  expect board.play(after("cat", 3), 40) fails :would_lose(["serpent"])
+  expect board.play(after("dog", 7), 40) fails :would_lose(["toes"])
+  expect board.play(over("dog", 7, 1), 40) fails :would_lose(["serpent", "toes"])
+  expect board.ring == "serpentoe" and board.claimed == ["serpent", "toes"]
+}
+
+test "a word that's already present scores only for shortening the ring" {
+  var board = board_of("serpentxx", ["serpent"])
+  expect board.play(over("pen", 4, 6), 40) == 0
+  expect board.play(:add("pent", :over(span(8, 8)), ""), 40) == 1
+
+  // Writing out a second copy doesn't make it new.
+  expect board.play(over("ent", 8, 8), 40) == -2
+}
+
+test "a word that's present only across the join is present" {
+  var board = Board("stone")
+  expect board.play(over("nest", 4, 2), 40) == 0
+}
+
+test "padding costs what taking it out earns" {
+  var board = Board("serpent")
+  expect board.play(:add("cat", :after(7), "catxyz"), 40) == -3
+  expect board.play(:tighten([span(1, 10)]), 40) == 3
+}
+
+test "tightening scores the letters that it takes off the ring" {
+  var board = board_of("stonecatnest", ["stone", "cat", "nest"])
+  expect board.play(:tighten([span(6, 8), span(1, 5), span(9, 12)]), 40) == 2
+  expect board.ring == "stonestcat"
+  expect board.play(:tighten([span(1, 7), span(8, 10)]), 40) fails :not_tighter
+  expect board.play(:tighten([span(1, 5), span(8, 10)]), 40) fails :would_lose(["nest"])
+  expect board.play(:tighten([]), 40) fails :would_lose(["stone", "cat", "nest"])
+}
+
+test "the ends aren't overlapped so far that the longest word wouldn't fit" {
+  var board = board_of("onionx", ["onion"])
+  expect board.play(:tighten([span(1, 5)]), 40) == 1
+  expect board.ring == "onion"
+}
+
+test "a move may fill the allowed length, and a ring that's over it has to get shorter" {
+  var board = board_of("serpentxxxx", ["serpent"])
+  expect board.judge(after("cat", 7), 14) is :legal(_, 0)
+  expect board.judge(after("cat", 7), 13) == :refused(:too_long(14))
+  expect board.judge(over("cat", 8, 10), 8) == :refused(:too_long(11))
+  expect board.play(over("cat", 8, 11), 8) == 4
+}
+
+test "a move that makes no sense says why" {
+  board = Board("serpentine")
+  expect board.judge(after("cat", 11), 40) == :refused(:no_such_position)
+  expect board.judge(over("cat", 1, 9), 40) == :refused(:stretch_too_long)
+  expect board.judge(after("serpentine", 10), 40) == :refused(:already_claimed)
+  expect board.judge(:add("cat", :after(10), "tac"), 40) == :refused(:word_not_readable)
+}
