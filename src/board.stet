@@ -1,6 +1,8 @@
 // The ring, the words that have been claimed on it, and the judging of a move.
-import ./move { Move }
-import ./ring { can_read, is_readable, rotate }
+part rotation
+
+import ./move { Move, Place, Span }
+import ./ring { can_read, is_readable, rotate, rotated }
 
 pub type Board { pub readonly ring: List<u8>, pub readonly claimed: List<Text> }
   // Every claimed word stays readable.

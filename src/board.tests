@@ -1,5 +1,3 @@
-import ./move { Span }
-
 fn span(first: Int, last: Int) -> Span { Span { first, last } }
 
 fn over(word: Str, first: Int, last: Int) -> Move { :add(word, :over(span(first, last)), word) }
@@ -67,4 +65,22 @@ test "a move that makes no sense says why" {
   expect board.judge(over("cat", 1, 9), 40) == :refused(:stretch_too_long)
   expect board.judge(after("serpentine", 10), 40) == :refused(:already_claimed)
   expect board.judge(:add("cat", :after(10), "tac"), 40) == :refused(:word_not_readable)
+}
+
+// This tries real rotations, in case the proof's idea of "the same move" is wrong.
+test "a move gets the same verdict wherever the join is" {
+  board = board_of("stonecatnestx", ["stone", "cat", "nest"])
+  turn = each(0..13)
+  turned = Board { ring: rotate(board.ring, turn), claimed: board.claimed }
+  first = each(1..=13)
+  last = each(1, 5, 8, 12, 13)
+  turned_first = (first - 1 - turn).floor_mod(13) + 1
+  turned_last = (last - 1 - turn).floor_mod(13) + 1
+  word = each("test", "one")
+
+  expect turned.judge(over(word, turned_first, turned_last), 15)
+    == board.judge(over(word, first, last), 15)
+  expect turned.judge(after(word, turned_first), 16) == board.judge(after(word, first), 16)
+  expect turned.judge(:tighten([span(turned_first, turned_last)]), 15)
+    == board.judge(:tighten([span(first, last)]), 15)
 }

@@ -1,0 +1,79 @@
+// The proof that rotating the ring never changes a move's legality or score. Nothing here runs.
+part of board
+
+// The number that a letter has once the ring starts `turn` letters further on. A number that's off
+// the ring stays off it.
+spec fn renumbered(position: Int, ring_size: Int, turn: Int) -> Int {
+  if position < 1 or position > ring_size { return position }
+  if position > turn { position - turn } else { position - turn + ring_size }
+}
+
+spec fn is_same_span(a: Span, b: Span, ring_size: Int, turn: Int) -> Bool {
+  b.first == renumbered(a.first, ring_size, turn) and b.last == renumbered(a.last, ring_size, turn)
+}
+
+spec fn is_same_place(a: Place, b: Place, ring_size: Int, turn: Int) -> Bool {
+  match a {
+    :after(position) => b is :after(other) and other == renumbered(position, ring_size, turn)
+    :over(span) => b is :over(other) and is_same_span(span, other, ring_size, turn)
+  }
+}
+
+// `b` does to the rotated ring what `a` does to the original: it points at the same letters.
+spec fn is_same_move(a: Move, b: Move, ring_size: Int, turn: Int) -> Bool {
+  match a {
+    :add(word, place, letters) => {
+      b is :add(other_word, other_place, other_letters)
+        and other_word == word
+        and other_letters == letters
+        and is_same_place(place, other_place, ring_size, turn)
+    }
+    :tighten(pieces) => {
+      b is :tighten(others)
+        and others.size == pieces.size
+        and every i in 0..pieces.size { is_same_span(pieces[i], others[i], ring_size, turn) }
+    }
+  }
+}
+
+// The verdict is the same in every part: the score and the new ring, or the reason for refusing.
+pub proof fn rotation_changes_no_verdict(
+  board: Board,
+  turned: Board,
+  turn: Int,
+  move: Move,
+  turned_move: Move,
+  limit: Int,
+) {
+  require 0 <= turn < board.ring.size
+  require turned.ring == rotated(board.ring, turn), turned.claimed == board.claimed
+  require is_same_move(move, turned_move, board.ring.size, turn)
+  claim turned.judge(turned_move, limit) == board.judge(move, limit)
+
+  prove turned_move.is_on(turned.ring.size) == move.is_on(board.ring.size)
+
+  if move.is_on(board.ring.size) {
+    same_ring_results(board.ring, turned.ring, turn, move, turned_move, board.longest_word())
+    if move is :add(word, _, _) { ring.rotation_keeps_words(board.ring, turn, word.bytes) }
+  }
+}
+
+proof fn same_ring_results(
+  letters: [u8],
+  turned: [u8],
+  turn: Int,
+  move: Move,
+  turned_move: Move,
+  longest_word: Size,
+) {
+  require 0 <= turn < letters.size, turned == rotated(letters, turn)
+  require is_same_move(move, turned_move, letters.size, turn)
+  require move.is_on(letters.size), turned_move.is_on(turned.size)
+  claim turned_move.apply(turned, longest_word) == move.apply(letters, longest_word)
+
+  // Read from just before or just after the same letter, the two rings are the same list.
+  prove every position in 1..=letters.size {
+    rotated(turned, renumbered(position, letters.size, turn) - 1) == rotated(letters, position - 1)
+      and rotated(turned, renumbered(position, letters.size, turn)) == rotated(letters, position)
+  }
+}
