@@ -1,0 +1,152 @@
+// One game: whose turn it is, the shrinking limit, the scores and the ending.
+import ./board { Board }
+import ./move { Move }
+import ./words { WordList, max_word_size }
+
+// Any word has to fit at the start, and the ring has to fit on a screen.
+pub type Length = Int where max_word_size <= it <= 200
+pub type Shrink = Int where 1 <= it <= 200
+
+// What the host chose.
+pub data Setup { words: Frozen<WordList>, length: Length, shrink: Shrink }
+
+// The turns of a player who's away are skipped.
+pub data Player { name: Text, score: Int = 0, is_away: Bool = false }
+
+pub type Ending = too_long | no_room_left | nobody_moved | everyone_away
+
+pub data Progress {
+  round: Int = 1,
+  limit: Int,                      // the letters that the ring is allowed this round
+  seat: Size = 0,                  // whose turn it is
+  has_anyone_moved: Bool = false,  // in this round
+  ending: Ending? = none,
+}
+
+pub type Game {
+  pub readonly setup: Setup,
+  pub readonly board: Board,
+  pub readonly players: List<Player>,
+  pub readonly progress: Progress,
+}
+  claim @progress.seat < @players.size
+  // The game never waits for someone who's away.
+  claim @progress.ending is not none or not @players[@progress.seat].is_away
+  // The allowed length shrinks each round, and runs out, so every game has a last round.
+  claim @progress.limit == @setup.length - (@progress.round - 1) * @setup.shrink
+  claim @progress.limit >= 1 and @progress.round >= 1
+  // Only the host's words are ever claimed.
+  claim every word in @board.claimed { @setup.words.all.has(word) }
+  // Points can't be farmed: all together, they never come to more than the ring really saves.
+  claim @players.sum(player => player.score) <= @board.letters_saved()
+
+pub type Refusal = game_over | not_playing | not_your_turn | not_on_list | illegal(board.Refusal)
+
+pub fn Game.new(take setup: Setup, names: [Text], games_played: Size) -> Game {
+  require names.size > 0
+
+  opening = Board(setup.words.opening(games_played))
+  progress = Progress { limit: setup.length }
+  Game { setup, board: opening, players: names.map(name => Player { name }), progress }
+}
+
+pub fn Game.is_over(self) -> Bool { @progress.ending is not none }
+
+pub fn Game.current_player(self) -> read Player { @players[@progress.seat] }
+
+fn Game.seat_of(self, name: Str) -> Size? { @players.find_where(player => player.name == name) }
+
+fn Game.check_turn(self, name: Str) fails Refusal {
+  if @is_over() { fail Refusal.game_over }
+  if @seat_of(name) is none { fail Refusal.not_playing }
+  if @current_player().name != name { fail Refusal.not_your_turn }
+}
+
+fn Game.is_on_list(self, move: Move) -> Bool {
+  if move is :add(word, _, _) { @setup.words.all.has(word) } else { true }
+}
+
+// Makes the move, ends the turn, and returns the move's score.
+pub fn Game.play(edit self, name: Str, move: Move) -> Int fails Refusal {
+  claim succeeds
+    == (not (old self).is_over()
+      and (old self).current_player().name == name
+      and (old self).is_on_list(move)
+      and (old @board).judge(move, old @progress.limit) is :legal(_, _))
+  claim if fails { identical(self, old self) }
+
+  // The mover gets the judged score, and nobody else's changes.
+  claim if succeeds {
+    (old @board).judge(move, old @progress.limit) is :legal(_, score)
+      and result == score
+      and @players == (old @players).with_item_at(old @progress.seat, Player {
+        ..(old self).current_player(),
+        score: (old self).current_player().score + score,
+      })
+  }
+
+  @check_turn(name)
+  if not @is_on_list(move) { fail Refusal.not_on_list }
+  score = @board.play(move, @progress.limit) catch refusal { fail Refusal.illegal(refusal) }
+  @players[@progress.seat].score += score
+  @progress.has_anyone_moved = true
+  @progress.end_turn(@players, @board.ring.size, @setup.shrink)
+  score
+}
+
+pub fn Game.pass(edit self, name: Str) fails Refusal {
+  claim succeeds == (not (old self).is_over() and (old self).current_player().name == name)
+  claim if fails { identical(self, old self) }
+  claim @board == old @board and @players == old @players
+
+  @check_turn(name)
+  @progress.end_turn(@players, @board.ring.size, @setup.shrink)
+}
+
+// Skips a player's turns, or stops skipping them. Their seat and score are kept.
+pub fn Game.set_away(edit self, name: Str, is_away: Bool) {
+  claim @board == old @board
+
+  seat = @seat_of(name) else return
+  @players[seat].is_away = is_away
+  if is_away and seat == @progress.seat and @progress.ending is none {
+    @progress.end_turn(@players, @board.ring.size, @setup.shrink)
+  }
+}
+
+fn Progress.end_turn(edit self, players: [Player], ring_size: Size, shrink: Shrink) {
+  if next_present(players, @seat + 1) is some(seat) {
+    @seat = seat
+    return
+  }
+
+  @ending = @ending_after_round(ring_size, shrink)
+  match next_present(players, 0) {
+    none => @ending = :everyone_away
+    some(seat) if @ending is none => {
+      self = Progress { round: @round + 1, limit: @limit - shrink, seat }
+    }
+    some(_) => {}
+  }
+}
+
+fn Progress.ending_after_round(self, ring_size: Size, shrink: Shrink) -> Ending? {
+  if ring_size > @limit { return :too_long }
+  if not @has_anyone_moved { return :nobody_moved }
+  if @limit <= shrink { return :no_room_left }
+  none
+}
+
+fn next_present(players: [Player], from: Size) -> Size? {
+  for seat in from..players.size {
+    if not players[seat].is_away { return seat }
+  }
+
+  none
+}
+
+// Everyone with the top score.
+pub fn Game.leaders(self) -> List<Text> {
+  best = @players.map(player => player.score).max()
+  @players.filter(player => player.score == best).map(player => player.name)
+}

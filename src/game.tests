@@ -1,0 +1,89 @@
+import ./move { Span }
+
+fn new_game(length: Length, shrink: Shrink) -> Game {
+  list = words.parse("serpent trust toes pen cat dog elephant")
+  Game(Setup { words: Frozen.of(list), length, shrink }, ["ann", "bob", "cy"], 0)
+}
+
+fn over(word: Str, first: Int, last: Int) -> Move { :add(word, :over(Span { first, last }), word) }
+
+fn after(word: Str, position: Int) -> Move { :add(word, :after(position), word) }
+
+fn Game.pass_round(edit self) {
+  round = @progress.round
+  while @progress.round == round and not @is_over() { @pass(@current_player().name) }
+}
+
+test "players take turns, and the limit shrinks after the last" {
+  var game = new_game(20, 3)
+  expect game.play("ann", over("trust", 7, 7)) == 1
+  expect game.play("bob", after("cat", 11)) == 0
+  expect game.progress == Progress { limit: 20, seat: 2, has_anyone_moved: true }
+  game.pass("cy")
+  expect game.progress == Progress { round: 2, limit: 17 }
+  expect game.players.map(player => player.score) == [1, 0, 0]
+  expect game.leaders() == ["ann"]
+  expect game.play("ann", after("toes", 14)) fails :illegal(:too_long(18))
+}
+
+test "a refused move doesn't use up the turn" {
+  var game = new_game(20, 3)
+  expect game.play("bob", after("cat", 7)) fails :not_your_turn
+  expect game.pass("bob") fails :not_your_turn
+  expect game.play("dee", after("cat", 7)) fails :not_playing
+  expect game.play("ann", after("cow", 7)) fails :not_on_list
+  expect game.play("ann", after("cat", 3)) fails :illegal(:would_lose(["serpent"]))
+  expect game.play("ann", after("cat", 7)) == 0
+}
+
+test "a ring that's too long has one round in which to be tightened" {
+  var game = new_game(16, 3)
+  _ = game.play("ann", after("trust", 7))
+  _ = game.play("bob", after("cat", 12))
+  game.pass("cy")
+  expect game.board.ring.size == 15 and game.progress.limit == 13 and not game.is_over()
+
+  // One letter less isn't enough.
+  pieces = [Span { first: 1, last: 7 }, Span { first: 13, last: 15 }, Span { first: 8, last: 12 }]
+  expect game.play("ann", :tighten(pieces)) == 1
+  expect game.play("bob", :add("pen", :after(1), "")) fails :illegal(:too_long(14))
+  game.pass_round()
+  expect game.progress.ending == :too_long
+  expect game.pass("cy") fails :game_over
+}
+
+test "a ring that's brought within the limit in time lives on" {
+  var game = new_game(16, 5)
+  _ = game.play("ann", after("trust", 7))
+  game.pass_round()
+  expect game.play("ann", :tighten([Span { first: 1, last: 7 }, Span { first: 8, last: 12 }])) == 1
+  game.pass_round()
+  expect game.progress == Progress { round: 3, limit: 6 }
+}
+
+test "a round of passes ends the game, and a tie is shared" {
+  var game = new_game(20, 3)
+  game.pass_round()
+  expect game.progress.ending == :nobody_moved
+  expect game.leaders() == ["ann", "bob", "cy"]
+}
+
+test "the game ends before the limit reaches nothing" {
+  var game = new_game(16, 16)
+  _ = game.play("ann", after("cat", 7))
+  game.pass_round()
+  expect game.progress.ending == :no_room_left
+}
+
+test "a player who's away is skipped, and coming back earns no extra turn" {
+  var game = new_game(20, 3)
+  game.set_away("ann", true)
+  game.set_away("ann", false)
+  game.set_away("cy", true)
+  expect game.current_player().name == "bob"
+  _ = game.play("bob", after("cat", 7))
+  expect game.progress.round == 2 and game.current_player().name == "ann"
+
+  for name in ["bob", "ann"] { game.set_away(name, true) }
+  expect game.progress.ending == :everyone_away
+}
