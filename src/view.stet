@@ -1,0 +1,100 @@
+// Everything about a game that's put into words for the players.
+import ./board { Board }
+import ./game { Ending, Game }
+import ./move
+import ./ring
+
+const letters_per_row = 18
+
+fn letters(count: Int) -> Text { count.with_noun("letter", "letters") }
+
+// The ring with its letters numbered, where each word is, and the scores.
+pub fn picture(game: Game) -> Text {
+  size = game.board.ring.size
+  limit = game.progress.limit
+  room = if size > limit { "{size - limit} too many!" } else { "{limit - size} to spare." }
+  """
+
+    Round {game.progress.round}. The serpent has {letters(size)} and is allowed {limit}: {room}
+
+    {numbered(game.board.ring)}
+
+    Ring: {game.board.ring.utf8_lossy()}
+    Claimed: {claimed_words(game.board)}
+    Scores: {scores(game)}
+    """
+}
+
+// The ring, unrolled. Its first letters are shown again after the last, to show the join.
+fn numbered(ring_letters: [u8]) -> Text {
+  var rows = List<Text>()
+  for start in 0..ring_letters.size by letters_per_row {
+    end = min(start + letters_per_row, ring_letters.size)
+    var numbers = "", row = ""
+    for at in start..end {
+      numbers.add("{at + 1}".pad_start(4))
+      row.add("   {Char(ring_letters[at])}")
+    }
+
+    if end == ring_letters.size { row.add(" > {ring_letters.first_items(3).utf8_lossy()}..") }
+    rows.push("{numbers}\n{row}")
+  }
+
+  rows.join("\n")
+}
+
+// Each word's place is written as the player would type it.
+fn claimed_words(board: Board) -> Text {
+  places = board.claimed.map(word => {
+    start = ring.find(board.ring, word.bytes) else panic("a claimed word is readable")
+    "{word} {start + 1}-{(start + word.size - 1) % board.ring.size + 1}"
+  })
+
+  places.join(", ")
+}
+
+fn scores(game: Game) -> Text {
+  entries = game.players.map(player => {
+    "{player.name} {player.score}{if player.is_away { " (away)" } else { "" }}"
+  })
+
+  entries.join(", ")
+}
+
+// Whose turn it is, or how the game came out.
+pub fn status(game: Game) -> Text {
+  ending = game.progress.ending else return "It's {game.current_player().name}'s turn."
+  leaders = game.leaders()
+  outcome = if leaders.size == 1 {
+    "{leaders[0]} wins!"
+  } else {
+    "It's a tie: {leaders.join(", ")}."
+  }
+
+  "Game over: {cause(ending)}. {outcome} Type start to play again."
+}
+
+table cause(ending: Ending) -> Str {
+  :too_long      => "the serpent is too long, and chokes on its tail"
+  :no_room_left  => "the serpent can't get any tighter"
+  :nobody_moved  => "a whole round went by without a move"
+  :everyone_away => "all the players are away"
+}
+
+pub fn refusal(reason: game.Refusal) -> Text {
+  match reason {
+    :game_over => "the game is over. Type start to play again."
+    :not_playing => "you're watching this game. You'll be in the next."
+    :not_your_turn => "it isn't your turn."
+    :not_on_list => "that word isn't on the host's list. Type words to see it."
+    :illegal(:no_such_position) => "the ring has no letter with that number."
+    :illegal(:stretch_too_long) => {
+      "a move may replace up to {move.max_replaced} letters, and write up to {move.max_written}."
+    }
+    :illegal(:already_claimed) => "that word is already claimed."
+    :illegal(:would_lose(lost)) => "that would lose {lost.join(", ")}."
+    :illegal(:word_not_readable) => "your word wouldn't be readable on the ring."
+    :illegal(:not_tighter) => "that wouldn't make the ring any shorter."
+    :illegal(:too_long(size)) => "the ring would have {letters(size)}, which is more than allowed."
+  }
+}

@@ -1,0 +1,49 @@
+import ./game { Setup }
+import ./move { Span }
+import ./words
+
+fn new_game() -> Game {
+  list = words.parse("serpent constellation toes")
+  Game(Setup { words: Frozen.of(list), length: 22, shrink: 4 }, ["ann", "bob"], 0)
+}
+
+test "the picture numbers the letters, and shows a word that crosses the join" {
+  var played = new_game()
+  _ = played.play("ann", :add("toes", :over(Span { first: 7, last: 1 }), "toes"))
+  expect picture(played) == """
+
+    Round 1. The serpent has 9 letters and is allowed 22: 13 to spare.
+
+       1   2   3   4   5   6   7   8   9
+       s   e   r   p   e   n   t   o   e > ser..
+
+    Ring: serpentoe
+    Claimed: serpent 1-7, toes 7-1
+    Scores: ann 2, bob 0
+    """
+  expect status(played) == "It's bob's turn."
+}
+
+test "a long ring takes more rows, and the picture warns when it's too long" {
+  var played = new_game()
+  _ = played.play("ann", :add("constellation", :after(7), "constellation"))
+  played.set_away("bob", true)
+  expect picture(played) == """
+
+    Round 2. The serpent has 20 letters and is allowed 18: 2 too many!
+
+       1   2   3   4   5   6   7   8   9  10  11  12  13  14  15  16  17  18
+       s   e   r   p   e   n   t   c   o   n   s   t   e   l   l   a   t   i
+      19  20
+       o   n > ser..
+
+    Ring: serpentconstellation
+    Claimed: serpent 1-7, constellation 8-20
+    Scores: ann 0, bob 0 (away)
+    """
+
+  played.pass("ann")
+  expect status(played).starts_with(
+    "Game over: the serpent is too long, and chokes on its tail. It's a tie: ann, bob."
+  )
+}
