@@ -2,7 +2,7 @@
 
 pub const max_name_size = 16
 
-pub type Command = who | quit
+pub type Command = start | pass | board | who | quit
 
 // Everyone sees a name, so it mustn't be able to pass for a message or hold a control character.
 pub fn parse_name(line: [u8]) -> Text? {
@@ -15,6 +15,9 @@ pub fn parse_name(line: [u8]) -> Text? {
 pub fn parse(line: [u8]) -> Command? {
   text = (try line.utf8()).lower_ascii()
   match text.words().list() {
+    ["start"] => :start
+    ["pass"] => :pass
+    ["board"] => :board
     ["who"] => :who
     ["quit"] => :quit
     else => none

@@ -1,19 +1,33 @@
 // Hosts The Tightening Serpent, a word game on a ring of letters, for line-by-line clients.
 
 import cli
+import io
 import net
 import tasks
 import server/listener
+import ./game { Length, Setup, Shrink }
 import ./room { Shared }
 import ./talk
+import ./words
 
 data Options is cli.Cli {
   listen: net.Address,  // where players connect
+  words: cli.File?,     // the words that may be claimed, in place of the built-in list
+  length: Length = 60,  // the letters that the ring is allowed in the first round
+  shrink: Shrink = 3,   // how many fewer it's allowed in each round after that
 }
 
 fn main() {
-  Options { listen: address } = cli.read<Options>("serpent")
-  with Shared = room.new() {
+  options = cli.read<Options>("serpent")
+  address = options.listen
+  list = if options.words is some(file) {
+    words.parse(io.read(file.path()))
+  } else {
+    words.parse(words.built_in)
+  }
+
+  setup = Setup { words: Frozen.of(list), length: options.length, shrink: options.shrink }
+  with Shared = room.new(setup) {
     has_listened = listener.serve(
       address.host,
       address.port,

@@ -6,7 +6,12 @@ import server/scenarios { checkpoint, close, send_sigterm, wait, write_bytes }
 const greeting = "The Tightening Serpent. What's your name?\n"
 
 fn with_server(scenario: fn()) {
-  scenarios.run(main, settings: ["--listen", "127.0.0.1:8090"], scenario)
+  scenarios.run(
+    main,
+    settings: ["--listen", "127.0.0.1:8090", "--words", "words.txt", "--length", "20"],
+    files: [("words.txt", "serpent trust toes pen cat dog stone nest".bytes)],
+    scenario,
+  )
 }
 
 // Sends text on the named connection, which stays open, and returns what arrives within a second.
@@ -82,5 +87,63 @@ test "a shutdown doesn't wait for an idle member" with scenarios {
     send_sigterm()
     expect since.exit_codes() == [0]
     expect receive("ann") == "The server is shutting down. Goodbye.\n"
+  })
+}
+
+// Starts a game between these players, and drops what they've been sent so far.
+fn start_game(names: [Str]) {
+  enter(names)
+  expect send(names[0], "start\n").ends_with("It's {names[0]}'s turn.\n")
+  for name in names { _ = receive(name) }
+}
+
+test "a game starts from the host's first word, and the next from the second" with scenarios {
+  with_server(() => {
+    enter(["ann", "bob"])
+    expect send("ann", "pass\n") == "Refused: no game has started. Type start.\n"
+    opening = send("bob", "start\n")
+    expect opening.contains("Round 1. The serpent has 7 letters and is allowed 20")
+    expect opening.ends_with("Claimed: serpent 1-7\nScores: ann 0, bob 0\nIt's ann's turn.\n")
+    expect receive("ann") == opening
+
+    expect send("bob", "start\n") == "Refused: a game is under way.\n"
+    expect send("bob", "pass\n") == "Refused: it isn't your turn.\n"
+    expect send("ann", "pass\n").ends_with("It's bob's turn.\n")
+    expect send("bob", "pass\n").contains("Game over: a whole round went by without a move.")
+    expect send("bob", "start\n").ends_with("trust 1-5\nScores: bob 0, ann 0\nIt's bob's turn.\n")
+  })
+}
+
+test "a latecomer watches, and a player who drops out gets their seat back" with scenarios {
+  with_server(() => {
+    start_game(["ann", "bob"])
+    expect send("cy", "cy\n").ends_with("Scores: ann 0, bob 0\nIt's ann's turn.\n")
+    expect send("cy", "pass\n").starts_with("Refused: you're watching")
+
+    close("ann")
+    wait(1s)
+    expect receive("bob").ends_with("Scores: ann 0 (away), bob 0\nIt's bob's turn.\n")
+    expect send("ann", "ann\n").ends_with("Scores: ann 0, bob 0\nIt's bob's turn.\n")
+  })
+}
+
+test "a game that all its players have left is over" with scenarios {
+  with_server(() => {
+    start_game(["ann"])
+    enter(["cy"])
+    _ = send("ann", "quit\n")
+    expect receive("cy").contains("Game over: all the players are away.")
+    expect send("cy", "start\n").ends_with("It's cy's turn.\n")
+  })
+}
+
+test "when several start a game at once, there's one game" with scenarios {
+  with_server(() => {
+    names = ["ann", "bob", "cy"]
+    enter(names)
+    replies = simulate(only: [], () => tasks.map(names, name => send(name, "start\n")))
+    for i, name in names {
+      expect (replies[i] + receive(name)).count("starts a game") == 1
+    }
   })
 }

@@ -1,6 +1,9 @@
-// The state that all connections share: who is here, and what each has yet to be sent.
+// The state that all connections share: who is here, what each has yet to be sent, and the game.
 import shared_state { SharedState, Table, Tx, Visitor }
 import tasks
+import ./command { Command }
+import ./game { Game, Setup }
+import ./view
 
 pub const max_members = 32
 const max_outbox_size = 256 << 10  // A member who falls further behind than this is disconnected.
@@ -11,11 +14,19 @@ pub shared port Shared = SharedState<Room>
 // What a member has yet to be sent. If `is_last` is set, their connection ends after that.
 pub data Outbox { text: Text = "", is_last: Bool = false }
 
-pub type Room { outboxes: Table<Text, Outbox> = Table() }
+pub type Room {
+  setup: Setup,
+  names: List<Text> = [],  // in the order that they came
+  outboxes: Table<Text, Outbox> = Table(),
+  game: Game? = none,  // the latest, which may be over
+  games_started: Size = 0,
+}
 
 fn Room.visit_tables(edit self, edit visitor: Visitor) { @outboxes.visit(edit visitor) }
 
-pub fn new() -> SharedState<Room> { shared_state.new(Room {}, Room.visit_tables) }
+pub fn new(take setup: Setup) -> SharedState<Room> {
+  shared_state.new(Room { setup }, Room.visit_tables)
+}
 
 // Is woken when something is added to this member's outbox.
 pub fn output_for(name: Str) -> tasks.Notify { output_added.derive_from_text(name) }
@@ -35,25 +46,87 @@ pub fn Room.tell(edit self, edit tx: Tx, name: Str, message: Str) {
 }
 
 fn Room.tell_everyone(edit self, edit tx: Tx, message: Str) {
-  for name in @outboxes.keys() { @tell(edit tx, name, message) }
+  for name in copy @names { @tell(edit tx, name, message) }
 }
 
 pub type Entry = entered | name_taken | room_full
 
 pub fn Room.enter(edit self, edit tx: Tx, name: Str) -> Entry {
-  if @outboxes.has(name) { return :name_taken }
-  if @outboxes.size() >= max_members { return :room_full }
+  if @names.has(name) { return :name_taken }
+  if @names.size >= max_members { return :room_full }
   @tell_everyone(edit tx, "{name} is here.")
+  @names.push(name)
   @outboxes.put(name, Outbox {})
   @tell(edit tx, name, "Welcome, {name}.")
+  @set_away(edit tx, name, false)
+  @show_board(edit tx, name)
   :entered
 }
 
 pub fn Room.leave(edit self, edit tx: Tx, name: Str) {
+  @names.retain(other => other != name)
   @outboxes.remove(name)
   @tell_everyone(edit tx, "{name} has left.")
+  @set_away(edit tx, name, true)
 }
 
-pub fn Room.list_members(edit self, edit tx: Tx, name: Str) {
-  @tell(edit tx, name, "Here: {@outboxes.keys().sorted().join(", ")}")
+pub fn Room.obey(edit self, edit tx: Tx, name: Str, command: Command) {
+  {
+    match command {
+      :start => @start(edit tx, name)
+      :pass => @pass(edit tx, name)
+      :board => @show_board(edit tx, name)
+      :who => @tell(edit tx, name, "Here: {@names.join(", ")}")
+      :quit => {
+        @tell(edit tx, name, "Goodbye.")
+        @outboxes.at_to_edit(name).is_last = true
+      }
+    }
+  } catch e {
+    reason = match e {
+      NoGame(_) => "no game has started. Type start."
+      GameUnderWay(_) => "a game is under way."
+      game.Refusal(refusal) => view.refusal(refusal)
+    }
+
+    @tell(edit tx, name, "Refused: {reason}")
+  }
+}
+
+type NoGame {}
+type GameUnderWay {}
+
+// Everyone who's here plays, in the order that they came. Each game, the next of them goes first.
+fn Room.start(edit self, edit tx: Tx, name: Str) {
+  if @game is some(last) and not last.is_over() { fail GameUnderWay {} }
+  first = @games_started % @names.size
+  @game = Game(@setup, @names[first..] + @names[..first], @games_started)
+  @games_started += 1
+  @announce(edit tx, "{name} starts a game.")
+}
+
+fn Room.pass(edit self, edit tx: Tx, name: Str) {
+  edit current = @game else fail NoGame {}
+  current.pass(name)
+  @announce(edit tx, "{name} passes.")
+}
+
+fn Room.set_away(edit self, edit tx: Tx, name: Str, is_away: Bool) {
+  edit current = @game else return
+  if current.is_over() { return }
+  before = current.progress
+  current.set_away(name, is_away)
+  if current.progress != before { @announce(edit tx, "{name}'s turn is skipped.") }
+}
+
+fn Room.show_board(edit self, edit tx: Tx, name: Str) { @tell(edit tx, name, @board_text()) }
+
+// Tells everyone what ended the last turn, and how the game stands now.
+fn Room.announce(edit self, edit tx: Tx, news: Str) {
+  @tell_everyone(edit tx, "{news}\n{@board_text()}")
+}
+
+fn Room.board_text(self) -> Text {
+  current = @game else return "No game has started. Type start when everyone is here."
+  "{view.picture(current)}\n{view.status(current)}"
 }

@@ -42,8 +42,7 @@ pub fn handle_connection(edit connection: listener.Connection) {
 
     if line.trim().is_empty() { continue }
     match command.parse(line) {
-      some(:quit) => return connection.send("Goodbye.\n")
-      some(:who) => shared_state.change(Shared, (state, tx) => state.list_members(edit tx, name))
+      some(order) => shared_state.change(Shared, (state, tx) => state.obey(edit tx, name, order))
       none => shared_state.change(Shared, (state, tx) => state.tell(edit tx, name, "What?"))
     }
   }
