@@ -1,8 +1,16 @@
 // Reads the lines that players type. Nothing that fails to parse is ever shown to anyone.
+import ./move { Move, Span }
+import ./words { is_letters }
 
 pub const max_name_size = 16
 
-pub type Command = start | pass | board | who | quit
+pub type Command = start | play(Move) | pass | board | who | quit
+
+pub table Misread | advice: Str {
+  unknown         | "That isn't a command. Type help."
+  bad_add         | "Write it like: add trust 7, add toes 7-1, add cat after 7, or add pen."
+  bad_tighten     | "Write it like: tighten 1-7 11-14 8-10."
+}
 
 // Everyone sees a name, so it mustn't be able to pass for a message or hold a control character.
 pub fn parse_name(line: [u8]) -> Text? {
@@ -12,14 +20,56 @@ pub fn parse_name(line: [u8]) -> Text? {
   name
 }
 
-pub fn parse(line: [u8]) -> Command? {
-  text = (try line.utf8()).lower_ascii()
+pub fn parse(line: [u8]) -> Command fails Misread {
+  text = line.utf8_lossy().lower_ascii()
   match text.words().list() {
     ["start"] => :start
     ["pass"] => :pass
     ["board"] => :board
     ["who"] => :who
     ["quit"] => :quit
+    parts => :play(parse_move(parts))
+  }
+}
+
+fn parse_move(parts: [Str]) -> Move fails Misread {
+  match parts {
+    ["add", ..] => parse_add(parts[1..]) else fail Misread.bad_add
+    ["tighten", ..] => parse_tighten(parts[1..]) else fail Misread.bad_tighten
+    else => fail Misread.unknown
+  }
+}
+
+fn parse_add(parts: [Str]) -> Move? {
+  word = try parts.first()
+  if not is_letters(word) { return none }
+  match parts[1..] {
+    [] => :add(word, :after(1), "")  // Writing nothing claims a word that's already there.
+    ["after", position] => :add(word, :after(try parse_position(position)), word)
+    ["after", position, letters] =>
+      :add(word, :after(try parse_position(position)), try parse_letters(letters))
+    [span] => :add(word, :over(try parse_span(span)), word)
+    [span, letters] => :add(word, :over(try parse_span(span)), try parse_letters(letters))
     else => none
   }
 }
+
+fn parse_tighten(parts: [Str]) -> Move? {
+  if parts.is_empty() { return none }
+  var pieces = List<Span>()
+  for part in parts { pieces.push(try parse_span(part)) }
+  :tighten(pieces)
+}
+
+// A dash stands for no letters at all.
+fn parse_letters(text: Str) -> Text? {
+  if text == "-" { "" } else if is_letters(text) { text } else { none }
+}
+
+// Reads "3-7", or "3" for a single letter.
+fn parse_span(text: Str) -> Span? {
+  (first, last) = text.cut('-')
+  Span { first: try parse_position(first), last: try parse_position(last else first) }
+}
+
+fn parse_position(text: Str) -> Int? { Int.of(try text.parse_digits(10)) }

@@ -9,7 +9,7 @@ fn with_server(scenario: fn()) {
   scenarios.run(
     main,
     settings: ["--listen", "127.0.0.1:8090", "--words", "words.txt", "--length", "20"],
-    files: [("words.txt", "serpent trust toes pen cat dog stone nest".bytes)],
+    files: [("words.txt", "serpent trust toes pen cat dog rust".bytes)],
     scenario,
   )
 }
@@ -145,5 +145,55 @@ test "when several start a game at once, there's one game" with scenarios {
     for i, name in names {
       expect (replies[i] + receive(name)).count("starts a game") == 1
     }
+  })
+}
+
+test "a whole game, until the serpent chokes" with scenarios {
+  with_server(() => {
+    start_game(["ann", "bob"])
+    expect send("ann", "add pen\n")
+      .starts_with("ann claims pen, which was already there, and scores 0.")
+    _ = receive("bob")
+    expect send("bob", "add cat after 4\n") == "Refused: that would lose serpent, pen.\n"
+    expect send("bob", "add cow after 7\n")
+      .starts_with("Refused: that word isn't on the host's list.")
+    expect send("bob", "add cat after 8\n") == "Refused: the ring has no letter with that number.\n"
+    expect send("bob", "add cat\n") == "Refused: your word wouldn't be readable on the ring.\n"
+    expect send("bob", "add\n").starts_with("Write it like")
+    expect receive("ann") == ""
+
+    expect send("bob", "add dog after 7\n")
+      .contains("Round 2. The serpent has 10 letters and is allowed 17")
+    expect send("ann", "add trust after 10\n").contains("Ring: serpentdogtrust\n")
+    tightened = send("bob", "tighten 1-7 11-15 8-10\n")
+    expect tightened.contains("bob tightens the serpent, and scores 1.")
+    expect tightened.contains("Round 3. The serpent has 14 letters and is allowed 14")
+    expect send("ann", "add cat after 14\n").ends_with("17 letters, which is more than allowed.\n")
+
+    expect send("ann", "add rust\n").contains("ann claims rust")
+    expect send("bob", "pass\n").contains("is allowed 11: 3 too many!")
+    _ = send("ann", "pass\n")
+    expect send("bob", "pass\n").ends_with(
+      "Game over: the serpent is too long, and chokes on its tail. bob wins! Type start to play again.\n"
+    )
+  })
+}
+
+test "a word across the join is scored, and then protected" with scenarios {
+  with_server(() => {
+    start_game(["ann", "bob"])
+    expect send("ann", "add toes 7-1\n").starts_with("ann adds toes, and scores 2.")
+    expect receive("bob").contains("Ring: serpentoe\nClaimed: serpent 1-7, toes 7-1\n")
+    expect send("bob", "add dog after 9\n") == "Refused: that would lose toes.\n"
+  })
+}
+
+test "when players go for one word at once, it's claimed and scored once" with scenarios {
+  with_server(() => {
+    names = ["ann", "bob", "cy"]
+    start_game(names)
+    _ = simulate(only: [], () => tasks.map(names, name => send(name, "add trust 7\n")))
+    expect send("cy", "board\n")
+      .ends_with("Claimed: serpent 1-7, trust 7-11\nScores: ann 1, bob 0, cy 0\nIt's bob's turn.\n")
   })
 }

@@ -3,6 +3,7 @@ import shared_state { SharedState, Table, Tx, Visitor }
 import tasks
 import ./command { Command }
 import ./game { Game, Setup }
+import ./move { Move }
 import ./view
 
 pub const max_members = 32
@@ -74,6 +75,7 @@ pub fn Room.obey(edit self, edit tx: Tx, name: Str, command: Command) {
   {
     match command {
       :start => @start(edit tx, name)
+      :play(move) => @play(edit tx, name, move)
       :pass => @pass(edit tx, name)
       :board => @show_board(edit tx, name)
       :who => @tell(edit tx, name, "Here: {@names.join(", ")}")
@@ -103,6 +105,13 @@ fn Room.start(edit self, edit tx: Tx, name: Str) {
   @game = Game(@setup, @names[first..] + @names[..first], @games_started)
   @games_started += 1
   @announce(edit tx, "{name} starts a game.")
+}
+
+fn Room.play(edit self, edit tx: Tx, name: Str, move: Move) {
+  edit current = @game else fail NoGame {}
+  before = current.board
+  score = current.play(name, move)
+  @announce(edit tx, view.move_made(name, move, before, score))
 }
 
 fn Room.pass(edit self, edit tx: Tx, name: Str) {

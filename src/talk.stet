@@ -41,10 +41,12 @@ pub fn handle_connection(edit connection: listener.Connection) {
     ) else continue
 
     if line.trim().is_empty() { continue }
-    match command.parse(line) {
-      some(order) => shared_state.change(Shared, (state, tx) => state.obey(edit tx, name, order))
-      none => shared_state.change(Shared, (state, tx) => state.tell(edit tx, name, "What?"))
+    order = command.parse(line) catch misread {
+      shared_state.change(Shared, (state, tx) => state.tell(edit tx, name, misread.advice))
+      continue
     }
+
+    shared_state.change(Shared, (state, tx) => state.obey(edit tx, name, order))
   }
 }
 

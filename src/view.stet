@@ -1,7 +1,7 @@
 // Everything about a game that's put into words for the players.
 import ./board { Board }
 import ./game { Ending, Game }
-import ./move
+import ./move { Move, max_replaced, max_written }
 import ./ring
 
 const letters_per_row = 18
@@ -81,6 +81,17 @@ table cause(ending: Ending) -> Str {
   :everyone_away => "all the players are away"
 }
 
+pub fn move_made(name: Str, move: Move, before: Board, score: Int) -> Text {
+  deed = match move {
+    :add(word, _, _) if ring.can_read(before.ring, word.bytes) =>
+      "claims {word}, which was already there"
+    :add(word, _, _) => "adds {word}"
+    :tighten(_) => "tightens the serpent"
+  }
+
+  "{name} {deed}, and scores {score}."
+}
+
 pub fn refusal(reason: game.Refusal) -> Text {
   match reason {
     :game_over => "the game is over. Type start to play again."
@@ -89,7 +100,7 @@ pub fn refusal(reason: game.Refusal) -> Text {
     :not_on_list => "that word isn't on the host's list. Type words to see it."
     :illegal(:no_such_position) => "the ring has no letter with that number."
     :illegal(:stretch_too_long) => {
-      "a move may replace up to {move.max_replaced} letters, and write up to {move.max_written}."
+      "a move may replace up to {max_replaced} letters, and write up to {max_written}."
     }
     :illegal(:already_claimed) => "that word is already claimed."
     :illegal(:would_lose(lost)) => "that would lose {lost.join(", ")}."

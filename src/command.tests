@@ -1,0 +1,38 @@
+fn span(first: Int, last: Int) -> Span { Span { first, last } }
+
+expect parse("add trust 7") == :play(:add("trust", :over(span(7, 7)), "trust"))
+expect parse("  ADD  Toes\t7-1 ") == :play(:add("toes", :over(span(7, 1)), "toes"))
+expect parse("add cat after 7") == :play(:add("cat", :after(7), "cat"))
+expect parse("add trust after 7 rust") == :play(:add("trust", :after(7), "rust"))
+expect parse("add cat 2-3 ca") == :play(:add("cat", :over(span(2, 3)), "ca"))
+expect parse("add cat 2-3 -") == :play(:add("cat", :over(span(2, 3)), ""))
+expect parse("add pen") == :play(:add("pen", :after(1), ""))
+expect parse("add after after 2") == :play(:add("after", :after(2), "after"))
+expect parse("tighten 9-2 5") == :play(:tighten([span(9, 2), span(5, 5)]))
+
+test "a misspelled move is explained" {
+  rest = each(
+    "",
+    "c4t 1",
+    "cat after",
+    "cat -1",
+    "cat 1-",
+    "cat 1-2-3",
+    "cat +1",
+    "cat 1 c.t",
+    "cat 1 é",
+    "cat 1 a b",
+    "cat 9223372036854775808",
+  )
+  expect parse("add {rest}") fails :bad_add
+  expect parse("tighten {rest}") fails :bad_tighten
+}
+
+expect parse("pass it") fails :unknown
+expect parse([0xff, 0]) fails :unknown
+
+test "only letters from a to z can reach the ring" (bytes: [u8]) {
+  if (parse(concat(["add cat 1 ".bytes, bytes])) catch _ { return }) is :play(:add(_, _, letters)) {
+    expect letters.bytes.all(byte => 'a' <= byte <= 'z')
+  }
+}
