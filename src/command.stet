@@ -4,7 +4,16 @@ import ./words { is_letters }
 
 pub const max_name_size = 16
 
-pub type Command = start | play(Move) | pass | board | who | quit
+pub type Command =
+  | start
+  | play(Move)
+  | preview(Move)
+  | pass
+  | board
+  | words(containing: Text)
+  | who
+  | help
+  | quit
 
 pub table Misread | advice: Str {
   unknown         | "That isn't a command. Type help."
@@ -22,13 +31,18 @@ pub fn parse_name(line: [u8]) -> Text? {
 
 pub fn parse(line: [u8]) -> Command fails Misread {
   text = line.utf8_lossy().lower_ascii()
-  match text.words().list() {
+  parts = text.words().list()
+  match parts {
     ["start"] => :start
     ["pass"] => :pass
     ["board"] => :board
+    ["words"] => :words("")
+    ["words", letters] if is_letters(letters) => :words(letters)
     ["who"] => :who
+    ["help"] => :help
     ["quit"] => :quit
-    parts => :play(parse_move(parts))
+    ["try", ..] => :preview(parse_move(parts[1..]))
+    else => :play(parse_move(parts))
   }
 }
 

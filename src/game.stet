@@ -94,6 +94,23 @@ pub fn Game.play(edit self, name: Str, move: Move) -> Int fails Refusal {
   score
 }
 
+// Returns the board and the score that the move would give now, whoever's turn it is.
+pub fn Game.preview(self, move: Move) -> (Board, Int) fails Refusal {
+  claim succeeds
+    == (not @is_over()
+      and @is_on_list(move)
+      and @board.judge(move, @progress.limit) is :legal(_, _))
+  claim if succeeds {
+    @board.judge(move, @progress.limit) is :legal(_, score) and result.1 == score
+  }
+
+  if @is_over() { fail Refusal.game_over }
+  if not @is_on_list(move) { fail Refusal.not_on_list }
+  var draft = @board
+  score = draft.play(move, @progress.limit) catch refusal { fail Refusal.illegal(refusal) }
+  (draft, score)
+}
+
 pub fn Game.pass(edit self, name: Str) fails Refusal {
   claim succeeds == (not (old self).is_over() and (old self).current_player().name == name)
   claim if fails { identical(self, old self) }

@@ -197,3 +197,42 @@ test "when players go for one word at once, it's claimed and scored once" with s
       .ends_with("Claimed: serpent 1-7, trust 7-11\nScores: ann 1, bob 0, cy 0\nIt's bob's turn.\n")
   })
 }
+
+test "anyone can try a move, and nobody else sees it" with scenarios {
+  with_server(() => {
+    start_game(["ann", "bob"])
+    board = send("ann", "board\n")
+    expect send("bob", "try add toes 7-1\n")
+      == "That would score 2, and leave 9 letters: serpentoe\n"
+    expect send("bob", "try tighten 1-6\n") == "Refused: that would lose serpent.\n"
+    expect send("bob", "try add cow after 7\n").starts_with("Refused: that word isn't on")
+    expect send("ann", "board\n") == board
+  })
+}
+
+test "words lists what's still to be claimed" with scenarios {
+  with_server(() => {
+    enter(["ann"])
+    expect send("ann", "words\n") == "cat dog pen rust serpent toes trust\n"
+    _ = send("ann", "start\nadd trust 7\n")
+    expect send("ann", "words\n") == "cat dog pen rust toes\n"
+    expect send("ann", "words us\n") == "rust\n"
+    expect send("ann", "words serp\n") == "No unclaimed word matches.\n"
+  })
+}
+
+test "help's examples do what it says" with scenarios {
+  with_server(() => {
+    start_game(["ann"])
+    (move, score, ring) = each(
+      ("add trust 7", 1, "serpentrust"),
+      ("add toes 7-1", 2, "serpentoe"),
+      ("add cat after 7", 0, "serpentcat"),
+      ("add trust 7 trusty", 0, "serpentrusty"),
+      ("add pen", 0, "serpent"),
+    )
+    expect send("ann", "help\n").contains(move)
+    expect send("ann", "try {move}\n")
+      == "That would score {score}, and leave {ring.size} letters: {ring}\n"
+  })
+}

@@ -58,7 +58,7 @@ pub fn Room.enter(edit self, edit tx: Tx, name: Str) -> Entry {
   @tell_everyone(edit tx, "{name} is here.")
   @names.push(name)
   @outboxes.put(name, Outbox {})
-  @tell(edit tx, name, "Welcome, {name}.")
+  @tell(edit tx, name, "Welcome, {name}. Type help for the rules.")
   @set_away(edit tx, name, false)
   @show_board(edit tx, name)
   :entered
@@ -76,8 +76,11 @@ pub fn Room.obey(edit self, edit tx: Tx, name: Str, command: Command) {
     match command {
       :start => @start(edit tx, name)
       :play(move) => @play(edit tx, name, move)
+      :preview(move) => @preview(edit tx, name, move)
       :pass => @pass(edit tx, name)
       :board => @show_board(edit tx, name)
+      :words(containing) => @show_words(edit tx, name, containing)
+      :help => @tell(edit tx, name, view.help)
       :who => @tell(edit tx, name, "Here: {@names.join(", ")}")
       :quit => {
         @tell(edit tx, name, "Goodbye.")
@@ -112,6 +115,23 @@ fn Room.play(edit self, edit tx: Tx, name: Str, move: Move) {
   before = current.board
   score = current.play(name, move)
   @announce(edit tx, view.move_made(name, move, before, score))
+}
+
+fn Room.preview(edit self, edit tx: Tx, name: Str, move: Move) {
+  current = @game else fail NoGame {}
+  (board, score) = current.preview(move)
+  @tell(edit tx, name, view.preview(board, score))
+}
+
+fn Room.show_words(edit self, edit tx: Tx, name: Str, containing: Str) {
+  claimed = if @game is some(current) and not current.is_over() {
+    Set.of(current.board.claimed)
+  } else {
+    Set<Text>()
+  }
+
+  unclaimed = @setup.words.all.filter(word => word.contains(containing) and not claimed.has(word))
+  @tell(edit tx, name, view.word_list(unclaimed))
 }
 
 fn Room.pass(edit self, edit tx: Tx, name: Str) {

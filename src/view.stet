@@ -5,6 +5,29 @@ import ./move { Move, max_replaced, max_written }
 import ./ring
 
 const letters_per_row = 18
+const words_per_row = 10
+const max_words_shown = 200
+
+pub const help: Str = """
+  The serpent carries a ring of letters. Every claimed word has to stay readable
+  clockwise, and may run on from the last letter to the first. You score the letters
+  that you save. The allowed length shrinks each round, and if the serpent is still
+  too long when a round ends, the game is over. On your turn, with the ring serpent:
+    add trust 7        write a word over letter 7: serpentrust saves 1
+    add toes 7-1       write it over letters 7 to 1: serpentoe saves 2
+    add cat after 7    squeeze it in between two letters: serpentcat saves 0
+    add trust 7 trusty end with other letters to write those instead, or - for none
+    add pen            claim a word that's already there, for no points
+    tighten 1-7 11-15 8-10
+                       make a new ring of these pieces, in this order. Ends that match
+                       are overlapped. Pieces may share letters, or leave some out.
+    pass
+  At any time:
+    try add ...        see what a move would do, without making it
+    try tighten ...
+    words [LETTERS]    list the unclaimed words, or just those with these letters in
+    board, who, start, help, quit
+  """
 
 fn letters(count: Int) -> Text { count.with_noun("letter", "letters") }
 
@@ -90,6 +113,21 @@ pub fn move_made(name: Str, move: Move, before: Board, score: Int) -> Text {
   }
 
   "{name} {deed}, and scores {score}."
+}
+
+pub fn preview(board: Board, score: Int) -> Text {
+  "That would score {score}, and leave {letters(board.ring.size)}: {board.ring.utf8_lossy()}"
+}
+
+pub fn word_list(words: [Text]) -> Text {
+  if words.is_empty() { return "No unclaimed word matches." }
+  var rows =
+    words.first_items(max_words_shown).sorted().chunks(words_per_row).map(row => row.join(" "))
+  if words.size > max_words_shown {
+    rows.push("...and {words.size - max_words_shown} more. Type words LETTERS to search them.")
+  }
+
+  rows.join("\n")
 }
 
 pub fn refusal(reason: game.Refusal) -> Text {

@@ -47,3 +47,10 @@ test "a long ring takes more rows, and the picture warns when it's too long" {
     "Game over: the serpent is too long, and chokes on its tail. It's a tie: ann, bob."
   )
 }
+
+test "a long list of words is cut short, and says so" {
+  rows = word_list(List.filled(203, "cat")).lines().map(row => "{row}")
+  expect rows.size == 21
+  expect rows[20] == "...and 3 more. Type words LETTERS to search them."
+  expect word_list(List.filled(200, "cat")).lines().size == 20
+}
