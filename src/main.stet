@@ -6,15 +6,16 @@ import net
 import tasks
 import server/listener
 import ./game { Length, Setup, Shrink }
-import ./room { Shared }
+import ./room { Shared, TurnTime }
 import ./talk
 import ./words
 
 data Options is cli.Cli {
-  listen: net.Address,  // where players connect
-  words: cli.File?,     // the words that may be claimed, in place of the built-in list
-  length: Length = 60,  // the letters that the ring is allowed in the first round
-  shrink: Shrink = 3,   // how many fewer it's allowed in each round after that
+  listen: net.Address,       // where players connect
+  words: cli.File?,          // the words that may be claimed, in place of the built-in list
+  length: Length = 60,       // the letters that the ring is allowed in the first round
+  shrink: Shrink = 3,        // how many fewer it's allowed in each round after that
+  turn_time: TurnTime = 3m,  // how long a player may keep the others waiting
 }
 
 fn main() {
@@ -27,7 +28,7 @@ fn main() {
   }
 
   setup = Setup { words: Frozen.of(list), length: options.length, shrink: options.shrink }
-  with Shared = room.new(setup) {
+  with Shared = room.new(setup, options.turn_time) {
     has_listened = listener.serve(
       address.host,
       address.port,
@@ -35,6 +36,7 @@ fn main() {
       port => Console.line("listening on {address.line_with_port(port)}"),
       talk.handle_connection,
       talk.send_goodbye,
+      background: room.run_clock,
     )
     if not has_listened { tasks.quit(1) }
   }

@@ -236,3 +236,62 @@ test "help's examples do what it says" with scenarios {
       == "That would score {score}, and leave {ring.size} letters: {ring}\n"
   })
 }
+
+test "a silent player loses the turn after three minutes, and is skipped until they speak"
+    with scenarios {
+  with_server(() => {
+    start_game(["ann", "bob"])
+    wait(170s)
+    _ = send("ann", "board\nadd cow 1\n")  // Neither of these buys more time.
+    expect receive("bob") == ""
+    wait(10s)
+    news = receive("bob")
+    expect news.starts_with("ann ran out of time")
+    expect news.ends_with("Scores: ann 0 (away), bob 0\nIt's bob's turn.\n")
+
+    wait(170s)
+    expect send("bob", "add trust 7\n").ends_with("It's bob's turn.\n")
+    _ = receive("ann")
+    expect send("ann", "add pen\n") == "Refused: it isn't your turn.\n"
+    wait(170s)
+    expect send("bob", "add pen\n").ends_with("Scores: ann 0, bob 1\nIt's ann's turn.\n")
+  })
+}
+
+test "a player who's alone isn't timed until someone comes" with scenarios {
+  with_server(() => {
+    start_game(["ann"])
+    wait(10m)
+    expect send("bob", "bob\n").ends_with("It's ann's turn.\n")
+    wait(170s)
+    expect receive("bob") == ""
+    wait(15s)
+    expect receive("bob").contains("Game over: all the players are away.")
+  })
+}
+
+test "a move that races the clock either counts or is refused" with scenarios {
+  with_server(() => {
+    start_game(["ann", "bob"])
+    wait(176s + 500ms * each(0..8))
+    _ = simulate(only: [], () => send("ann", "add trust 7\n"))
+    wait(5s)
+    news = receive("bob")
+    expect news.contains("ann adds trust") != news.contains("ann ran out of time")
+    expect news.count("It's bob's turn.") == 1 and not news.contains("bob ran out")
+  })
+}
+
+test "a member who stops reading is dropped, and holds nobody up" with scenarios {
+  with_server(() => {
+    start_game(["ann"])
+    enter(["deaf"])
+
+    // The watcher's client is flooded, while the player's game goes on.
+    _ = write_bytes("deaf", "help\n".repeat(1000), 0s)
+    _ = receive("ann")
+    expect send("ann", "add trust 7\n").starts_with("ann adds trust")
+    wait(2m)
+    expect receive("ann") == "deaf has left.\n"
+  })
+}

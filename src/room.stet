@@ -15,18 +15,22 @@ pub shared port Shared = SharedState<Room>
 // What a member has yet to be sent. If `is_last` is set, their connection ends after that.
 pub data Outbox { text: Text = "", is_last: Bool = false }
 
+pub type TurnTime = Duration where it >= 1s
+
 pub type Room {
   setup: Setup,
+  turn_time: TurnTime,
   names: List<Text> = [],  // in the order that they came
   outboxes: Table<Text, Outbox> = Table(),
   game: Game? = none,  // the latest, which may be over
   games_started: Size = 0,
+  turn_deadline: MonotonicTime? = none,
 }
 
 fn Room.visit_tables(edit self, edit visitor: Visitor) { @outboxes.visit(edit visitor) }
 
-pub fn new(take setup: Setup) -> SharedState<Room> {
-  shared_state.new(Room { setup }, Room.visit_tables)
+pub fn new(take setup: Setup, turn_time: TurnTime) -> SharedState<Room> {
+  shared_state.new(Room { setup, turn_time }, Room.visit_tables)
 }
 
 // Is woken when something is added to this member's outbox.
@@ -60,6 +64,7 @@ pub fn Room.enter(edit self, edit tx: Tx, name: Str) -> Entry {
   @outboxes.put(name, Outbox {})
   @tell(edit tx, name, "Welcome, {name}. Type help for the rules.")
   @set_away(edit tx, name, false)
+  @update_clock()
   @show_board(edit tx, name)
   :entered
 }
@@ -69,9 +74,11 @@ pub fn Room.leave(edit self, edit tx: Tx, name: Str) {
   @outboxes.remove(name)
   @tell_everyone(edit tx, "{name} has left.")
   @set_away(edit tx, name, true)
+  @update_clock()
 }
 
 pub fn Room.obey(edit self, edit tx: Tx, name: Str, command: Command) {
+  @set_away(edit tx, name, false)  // Any command brings back a player who ran out of time.
   {
     match command {
       :start => @start(edit tx, name)
@@ -107,7 +114,10 @@ fn Room.start(edit self, edit tx: Tx, name: Str) {
   first = @games_started % @names.size
   @game = Game(@setup, @names[first..] + @names[..first], @games_started)
   @games_started += 1
-  @announce(edit tx, "{name} starts a game.")
+  @announce(
+    edit tx,
+    "{name} starts a game. The allowed length shrinks by {@setup.shrink} each round, and a turn may take {@turn_time}.",
+  )
 }
 
 fn Room.play(edit self, edit tx: Tx, name: Str, move: Move) {
@@ -150,12 +160,43 @@ fn Room.set_away(edit self, edit tx: Tx, name: Str, is_away: Bool) {
 
 fn Room.show_board(edit self, edit tx: Tx, name: Str) { @tell(edit tx, name, @board_text()) }
 
-// Tells everyone what ended the last turn, and how the game stands now.
+// Tells everyone what ended the last turn and how the game stands now, and times the next turn.
 fn Room.announce(edit self, edit tx: Tx, news: Str) {
+  @turn_deadline = none
+  @update_clock()
   @tell_everyone(edit tx, "{news}\n{@board_text()}")
 }
 
 fn Room.board_text(self) -> Text {
   current = @game else return "No game has started. Type start when everyone is here."
   "{view.picture(current)}\n{view.status(current)}"
+}
+
+// The clock only runs while there's someone to keep waiting.
+fn Room.update_clock(edit self) {
+  is_timed = @names.size > 1 and @game is some(current) and not current.is_over()
+  @turn_deadline = if is_timed {
+    @turn_deadline else (Clock.monotonic() + @turn_time)
+  } else {
+    none
+  }
+}
+
+fn Room.end_late_turn(edit self, edit tx: Tx) {
+  deadline = @turn_deadline else return
+  if Clock.monotonic() < deadline { return }
+  edit current = @game else panic("the clock only runs in a game")
+  name = current.current_player().name
+  current.set_away(name, true)
+  @announce(edit tx, "{name} ran out of time, and is skipped until they type a command.")
+}
+
+pub fn run_clock() {
+  while tasks.sleep(1s) is :woke {
+    tasks.isolated(
+      () => shared_state.change(Shared, (state, tx) => state.end_late_turn(edit tx))
+    ) catch why {
+      Log.line("a late turn couldn't be ended: {why}")
+    }
+  }
 }
