@@ -75,6 +75,14 @@ pub fn Game.play(edit self, name: Str, move: Move) -> Int fails Refusal {
       and (old @board).judge(move, old @progress.limit) is :legal(_, _))
   claim if fails { identical(self, old self) }
 
+  // A move never takes the ring past this round's limit, or drops a claimed word.
+  claim if succeeds {
+    @board.ring.size <= old @progress.limit or @board.ring.size < old @board.ring.size
+  }
+
+  claim every word in old @board.claimed { @board.claimed.has(word) }
+  claim if succeeds and move is :add(word, _, _) { @board.claimed.has(word) }
+
   // The mover gets the judged score, and nobody else's changes.
   claim if succeeds {
     (old @board).judge(move, old @progress.limit) is :legal(_, score)
