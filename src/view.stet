@@ -86,7 +86,17 @@ fn scores(game: Game) -> Text {
 
 // Whose turn it is, or how the game came out.
 pub fn status(game: Game) -> Text {
-  ending = game.progress.ending else return "It's {game.current_player().name}'s turn."
+  ending = game.progress.ending else {
+    is_choking = game.board.ring.size > game.progress.limit
+    warning = if is_choking {
+      "The game ends with this round, unless the ring is made to fit.\n"
+    } else {
+      ""
+    }
+
+    return "{warning}It's {game.current_player().name}'s turn."
+  }
+
   leaders = game.leaders()
   outcome = if leaders.size == 1 {
     "{leaders[0]} wins!"

@@ -42,6 +42,9 @@ test "a long ring takes more rows, and the picture warns when it's too long" {
     Scores: ann 0, bob 0 (away)
     """
 
+  expect status(played)
+    == "The game ends with this round, unless the ring is made to fit.\nIt's ann's turn."
+
   played.pass("ann")
   expect status(played).starts_with(
     "Game over: the serpent is too long, and chokes on its tail. It's a tie: ann, bob."
