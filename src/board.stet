@@ -25,7 +25,6 @@ pub fn Board.new(first_word: Str) -> Board {
   require first_word.size > 0
   claim result.ring == first_word.bytes and result.claimed == [first_word]
 
-  prove ring.reads_at(first_word.bytes, first_word.bytes, 0)
   Board { ring: copy first_word.bytes, claimed: [first_word] }
 }
 

@@ -50,8 +50,6 @@ pub proof fn rotation_changes_no_verdict(
   require is_same_move(move, turned_move, board.ring.size, turn)
   claim turned.judge(turned_move, limit) == board.judge(move, limit)
 
-  prove turned_move.is_on(turned.ring.size) == move.is_on(board.ring.size)
-
   if move.is_on(board.ring.size) {
     same_ring_results(board.ring, turned.ring, turn, move, turned_move, board.longest_word())
     if move is :add(word, _, _) { ring.rotation_keeps_words(board.ring, turn, word.bytes) }
