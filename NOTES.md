@@ -25,3 +25,20 @@ Each has the answer that the program gives today.
 6. Only the player whose turn it is can move, and only a word from the host's list can be claimed,
    once.
 7. A player who leaves, falls silent or stops reading can't hold up the rest of us.
+
+## Other rules that a player would notice
+- The first game's ring is the first word of the list, the second game's is the second, and so on.
+  That word counts as claimed, and scores for nobody.
+- After each move the ring is renumbered so that the opening word starts at 1.
+- A tightened ring's two ends aren't overlapped so far that its longest word wouldn't fit.
+- Everyone in the room at `start` plays, in the order that they came, and each game the next of them
+  goes first. Someone who comes later watches. A tie is shared.
+- A player who disconnects is skipped, and keeps their seat and score for whoever next gives that
+  name. When every player is away, the game is over.
+- A player who runs out of time is skipped until they type a command. The clock doesn't run for
+  someone who's alone in the room.
+- Case doesn't matter. A name is 1 to 16 letters or digits, and anything else closes the connection.
+  After the name, a mistyped command is only explained.
+- The room holds 32 people. A connection is closed after a line of over 1,024 bytes, a minute
+  without a name, two hours of silence, or falling 256 KB or a minute behind in reading.
+- `words` shows the first 200 matches in the host's list, sorted.
