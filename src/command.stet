@@ -18,7 +18,7 @@ pub type Command =
 pub table Misread | advice: Str {
   unknown         | "That isn't a command. Type help."
   bad_add         | "Write it like: add trust 7, add toes 7-1, add cat after 7, or add pen."
-  bad_tighten     | "Write it like: tighten 1-7 11-14 8-10."
+  bad_tighten     | "Write it like: tighten 1-7 11-15 8-10."
 }
 
 // Everyone sees a name, so it mustn't be able to pass for a message or hold a control character.

@@ -14,6 +14,11 @@ fn with_server(scenario: fn()) {
   )
 }
 
+// The server as a newcomer finds it, with the built-in words.
+fn with_default_server(scenario: fn()) {
+  scenarios.run(main, settings: ["--listen", "127.0.0.1:8090"], scenario)
+}
+
 // Sends text on the named connection, which stays open, and returns what arrives within a second.
 fn send(connection: Str, text: Str) -> Text {
   write_bytes(connection, text, 1s).bytes().utf8_lossy()
@@ -222,7 +227,7 @@ test "words lists what's still to be claimed" with scenarios {
 }
 
 test "help's examples do what it says" with scenarios {
-  with_server(() => {
+  with_default_server(() => {
     start_game(["ann"])
     (move, score, ring) = each(
       ("add trust 7", 1, "serpentrust"),
@@ -234,6 +239,54 @@ test "help's examples do what it says" with scenarios {
     expect send("ann", "help\n").contains(move)
     expect send("ann", "try {move}\n")
       == "That would score {score}, and leave {ring.size} letters: {ring}\n"
+  })
+}
+
+test "help's tightening works on the ring that it names" with scenarios {
+  with_default_server(() => {
+    start_game(["ann"])
+    help = send("ann", "help\n")
+    expect help.contains("tighten 1-7 11-15 8-10")
+    expect help.contains("serpentcattrust becomes serpentrustcat, and saves 1")
+    expect send("ann", "add cat after 7\nadd trust after 10\n").contains("Ring: serpentcattrust\n")
+    expect send("ann", "try tighten 1-7 11-15 8-10\n")
+      == "That would score 1, and leave 14 letters: serpentrustcat\n"
+  })
+}
+
+// The examples are read from the advice itself, so one that's added later is tried too.
+test "the advice on a mistyped move has only moves that work" with scenarios {
+  with_default_server(() => {
+    start_game(["ann"])
+    mistyped = each("add", "tighten")
+    if mistyped == "tighten" { _ = send("ann", "add cat after 7\nadd trust after 10\n") }
+    advice = send("ann", "{mistyped}\n")
+    expect advice.starts_with("Write it like: {mistyped} ")
+    for example in advice.trim_prefix("Write it like: ").trim_suffix(".\n").split(',') {
+      expect send("ann", "try {example.trim_prefix(" or")}\n").starts_with("That would score")
+    }
+  })
+}
+
+test "README's session goes as it says" with scenarios {
+  with_default_server(() => {
+    start_game(["ann", "bob"])
+    expect send("ann", "add toes 7-1\n") == """
+      ann adds toes, and scores 2.
+
+      Round 1. The serpent has 9 letters and is allowed 60: 51 to spare.
+
+         1   2   3   4   5   6   7   8   9
+         s   e   r   p   e   n   t   o   e > ser..
+
+      Ring: serpentoe
+      Claimed: serpent 1-7, toes 7-1
+      Scores: ann 2, bob 0
+      It's bob's turn.
+
+      """
+    _ = receive("bob")
+    expect send("bob", "add owl after 9\n") == "Refused: that would lose toes.\n"
   })
 }
 

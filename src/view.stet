@@ -21,6 +21,7 @@ pub const help: Str = """
     tighten 1-7 11-15 8-10
                        make a new ring of these pieces, in this order. Ends that match
                        are overlapped. Pieces may share letters, or leave some out.
+                       The ring serpentcattrust becomes serpentrustcat, and saves 1.
     pass
   At any time:
     try add ...        see what a move would do, without making it
