@@ -1,8 +1,8 @@
 // The ring, the words that have been claimed on it, and the judging of a move.
-part rotation
+part rotation, untouched
 
-import ./move { Move, Place, Span }
-import ./ring { can_read, is_readable, rotate, rotated }
+import ./move { Move, Place, Span, outside }
+import ./ring { can_read, is_readable, onward, reads_at, rotate, rotated }
 
 pub type Board { pub readonly ring: List<u8>, pub readonly claimed: List<Text> }
   // Every claimed word stays readable.
@@ -47,7 +47,7 @@ pub fn Board.judge(self, move: Move, limit: Int) -> Verdict {
   // A move is legal exactly when it keeps all of these rules.
   claim (result is :legal(_, _))
     == (move.is_on(@ring.size)
-      and move.is_short(@ring.size)
+      and move.rewrites_little(@ring)
       and (every word in @claimed { is_readable(@proposed(move), word.bytes) })
       and match move {
         :add(word, _, _) => {

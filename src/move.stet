@@ -18,6 +18,27 @@ pub fn Span.is_on(self, ring_size: Size) -> Bool {
   1 <= @first <= ring_size and 1 <= @last <= ring_size
 }
 
+// The letters that a player points at with a span.
+pub spec fn inside(ring: [u8], span: Span) -> [u8] {
+  if not (1 <= span.first <= ring.size and 1 <= span.last <= ring.size) { return [] }
+  if span.first <= span.last {
+    ring[span.first - 1..span.last]
+  } else {
+    ring[span.first - 1..] + ring[..span.last]
+  }
+}
+
+// All the other letters, clockwise from just after the place.
+pub spec fn outside(ring: [u8], place: Place) -> [u8] {
+  match place {
+    :after(position) if 1 <= position <= ring.size => ring[position..] + ring[..position]
+    :over(Span { first, last }) if 1 <= first <= last <= ring.size =>
+      ring[last..] + ring[..first - 1]
+    :over(Span { first, last }) if 1 <= last < first <= ring.size => ring[last..first - 1]
+    else => []
+  }
+}
+
 pub fn Span.size_on(self, ring_size: Size) -> Size {
   require @is_on(ring_size)
 
@@ -26,6 +47,7 @@ pub fn Span.size_on(self, ring_size: Size) -> Size {
 
 pub fn Span.letters(self, ring: [u8]) -> List<u8> {
   require @is_on(ring.size)
+  claim result == inside(ring, self)
 
   copy rotate(ring, @first - 1)[..@size_on(ring.size)]
 }
@@ -38,12 +60,32 @@ pub fn Place.remainder(self, ring: [u8]) -> List<u8> {
   }
 }
 
+spec fn Move.positions(self) -> [Int] {
+  match self {
+    :add(_, :after(position), _) => [position]
+    :add(_, :over(span), _) => [span.first, span.last]
+    :tighten(pieces) => pieces.map(piece => piece.first) + pieces.map(piece => piece.last)
+  }
+}
+
 // Whether every position that the move names exists.
 pub fn Move.is_on(self, ring_size: Size) -> Bool {
+  claim result == every position in @positions() { 1 <= position <= ring_size }
+
   match self {
     :add(_, :after(position), _) => 1 <= position <= ring_size
     :add(_, :over(span), _) => span.is_on(ring_size)
     :tighten(pieces) => pieces.all(piece => piece.is_on(ring_size))
+  }
+}
+
+// An add may write up to 16 letters, and has to leave all but 8 of the ring's alone. The numbers
+// are the rule's own, so that a slip in the code's constants can't change them.
+pub spec fn Move.rewrites_little(self, ring: [u8]) -> Bool {
+  if self is :add(_, place, letters) {
+    letters.size <= 16 and outside(ring, place).size >= ring.size - 8
+  } else {
+    true
   }
 }
 
@@ -64,6 +106,9 @@ pub fn Move.is_short(self, ring_size: Size) -> Bool {
 // ring aren't overlapped so far that it gets shorter than `longest_word`.
 pub fn Move.apply(self, ring: [u8], longest_word: Size) -> List<u8> {
   require @is_on(ring.size)
+
+  // An add makes a ring of what was written and of every letter outside the stretch, in order.
+  claim if self is :add(_, place, letters) { result == letters.bytes + outside(ring, place) }
 
   match self {
     :add(_, place, letters) => concat([letters.bytes, place.remainder(ring)])

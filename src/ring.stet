@@ -2,7 +2,7 @@
 // first. That place is the join. Positions here count from 0.
 
 // The position that's `steps` clockwise from `start`, for less than two turns in all.
-spec fn onward(ring_size: Int, start: Int, steps: Int) -> Int {
+pub spec fn onward(ring_size: Int, start: Int, steps: Int) -> Int {
   if start + steps < ring_size { start + steps } else { start + steps - ring_size }
 }
 

@@ -69,6 +69,10 @@ proof fn same_ring_results(
   require move.is_on(letters.size), turned_move.is_on(turned.size)
   claim turned_move.apply(turned, longest_word) == move.apply(letters, longest_word)
 
+  if move is :add(_, place, _) and turned_move is :add(_, turned_place, _) {
+    prove outside(turned, turned_place) == outside(letters, place)
+  }
+
   // Read from just before or just after the same letter, the two rings are the same list.
   prove every position in 1..=letters.size {
     rotated(turned, renumbered(position, letters.size, turn) - 1) == rotated(letters, position - 1)
