@@ -1,8 +1,8 @@
 // The ring, the words that have been claimed on it, and the judging of a move.
 part rotation, untouched
 
-import ./move { Move, Place, Span, outside }
-import ./ring { can_read, is_readable, onward, reads_at, rotate, rotated }
+import ./move { Move, Place, Span, inside, outside }
+import ./ring { can_read, chained, closed, is_readable, onward, reads_at, rotate, rotated }
 
 pub type Board { pub readonly ring: List<u8>, pub readonly claimed: List<Text> }
   // Every claimed word stays readable.
@@ -32,12 +32,16 @@ pub fn Board.new(first_word: Str) -> Board {
 pub spec fn Board.letters_saved(self) -> Int { @claimed.sum(word => word.size) - @ring.size }
 
 fn Board.longest_word(self) -> Size {
+  claim every word in @claimed { word.size <= result }
+  claim any word in @claimed { word.size == result }
+
   @claimed.map(word => word.size).max() else panic("a board has a word")
 }
 
 // The ring that the move would make, whether or not that's legal.
 pub fn Board.proposed(self, move: Move) -> List<u8> {
   require move.is_on(@ring.size)
+  claim result == move.intended_ring(@ring, @longest_word())
 
   move.apply(@ring, @longest_word())
 }

@@ -1,6 +1,6 @@
 // What a player can propose, and the ring that it would make. Positions here count from 1, as they
 // do for players.
-import ./ring { rotate, weld }
+import ./ring { chained, closed, rotate, weld }
 
 pub const max_replaced = 8
 pub const max_written = 16
@@ -101,14 +101,22 @@ pub fn Move.is_short(self, ring_size: Size) -> Bool {
   }
 }
 
+pub spec fn Move.intended_ring(self, ring: [u8], longest_word: Int) -> [u8] {
+  match self {
+    // What was written, and then every letter outside the stretch, in order.
+    :add(_, place, letters) => letters.bytes + outside(ring, place)
+    // The named pieces in their order, with the ends that match overlapped.
+    :tighten(pieces) => closed(chained(pieces.map(piece => inside(ring, piece))), longest_word)
+  }
+}
+
 // Returns the ring that the move would make. It starts with what the player wrote, or with their
 // first piece, so it doesn't depend on where the old ring's join was. The two ends of a tightened
 // ring aren't overlapped so far that it gets shorter than `longest_word`.
 pub fn Move.apply(self, ring: [u8], longest_word: Size) -> List<u8> {
   require @is_on(ring.size)
 
-  // An add makes a ring of what was written and of every letter outside the stretch, in order.
-  claim if self is :add(_, place, letters) { result == letters.bytes + outside(ring, place) }
+  claim result == @intended_ring(ring, longest_word)
 
   match self {
     :add(_, place, letters) => concat([letters.bytes, place.remainder(ring)])

@@ -78,11 +78,44 @@ pub proof fn rotation_keeps_words(ring: [u8], turn: Int, word: [u8]) {
   }
 }
 
+// The last `size` letters of `left` are the first of `right`.
+spec fn ends_match(left: [u8], right: [u8], size: Int) -> Bool {
+  0 <= size <= min(left.size, right.size) and left[left.size - size..] == right[..size]
+}
+
+spec fn longest_match(left: [u8], right: [u8], max_size: Int) -> Int {
+  claim ends_match(left, right, result) and result <= max(max_size, 0)
+  claim every size in result + 1..=max_size { not ends_match(left, right, size) }
+
+  if max_size <= 0 { return 0 }
+  if ends_match(left, right, max_size) {
+    max_size
+  } else {
+    longest_match(left, right, max_size - 1)
+  }
+}
+
+// The pieces in a line, each without the letters that the line before it already ends with.
+pub spec fn chained(pieces: [List<u8>]) -> [u8] {
+  last = pieces.last() else return []
+  before = chained(pieces[..pieces.size - 1])
+  before + last[longest_match(before, last, last.size)..]
+}
+
+// The line as a ring, without the letters at its end that its beginning repeats.
+pub spec fn closed(line: [u8], min_size: Int) -> [u8] {
+  line[..line.size - longest_match(line, line, line.size - min_size)]
+}
+
 // Joins the pieces in order, overlapping each with what came before as far as their letters agree.
 // The end then overlaps the beginning too, as far as leaves the ring at least `min_size` letters.
 pub fn weld(pieces: [List<u8>], min_size: Size) -> List<u8> {
+  claim result == closed(chained(pieces), min_size)
+
   var chain = List<u8>()
-  for piece in pieces {
+  for at, piece in pieces {
+    invariant chain == chained(pieces[..at])
+
     shared_size = overlap(chain, piece, min(chain.size, piece.size))
     chain.extend(piece[shared_size..])
   }
@@ -98,6 +131,7 @@ pub fn weld(pieces: [List<u8>], min_size: Size) -> List<u8> {
 fn overlap(left: [u8], right: [u8], max_size: Size) -> Size {
   require max_size <= left.size, max_size <= right.size
   claim result <= max_size
+  claim result == longest_match(left, right, max_size)
 
   for size in reverse 1..=max_size {
     if left[left.size - size..] == right[..size] { return size }

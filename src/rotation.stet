@@ -73,9 +73,12 @@ proof fn same_ring_results(
     prove outside(turned, turned_place) == outside(letters, place)
   }
 
-  // Read from just before or just after the same letter, the two rings are the same list.
-  prove every position in 1..=letters.size {
-    rotated(turned, renumbered(position, letters.size, turn) - 1) == rotated(letters, position - 1)
-      and rotated(turned, renumbered(position, letters.size, turn)) == rotated(letters, position)
+  if move is :tighten(pieces) and turned_move is :tighten(turned_pieces) {
+    prove every i in 0..pieces.size {
+      inside(turned, turned_pieces[i]) == inside(letters, pieces[i])
+    }
+
+    prove turned_pieces.map(piece => inside(turned, piece))
+      == pieces.map(piece => inside(letters, piece))
   }
 }

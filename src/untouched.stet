@@ -42,3 +42,48 @@ pub proof fn add_keeps_other_words(board: Board, move: Move, word: [u8], start: 
     prove reads_at(letters.bytes + rest, word, letters.size + offset)
   }
 }
+
+// However the pieces are ordered and overlapped, a claimed word that's whole in one of them stays.
+pub proof fn tighten_keeps_whole_words(
+  board: Board,
+  pieces: List<Span>,
+  word: Text,
+  index: Int,
+  start: Int,
+) {
+  require Move.tighten(pieces).is_on(board.ring.size), board.claimed.has(word), word.size > 0
+  require 0 <= index < pieces.size, appears_at(inside(board.ring, pieces[index]), word.bytes, start)
+  claim is_readable(board.proposed(:tighten(pieces)), word.bytes)
+
+  letters = pieces.map(piece => inside(board.ring, piece))
+  line = chained(letters)
+  chain_holds_piece(letters, index)
+  prove appears_at(line, word.bytes, piece_start(letters, index) + start)
+  closing_keeps_word(line, board.longest_word(), word.bytes, piece_start(letters, index) + start)
+}
+
+spec fn piece_start(pieces: [List<u8>], index: Int) -> Int {
+  if 0 <= index < pieces.size { chained(pieces[..index + 1]).size - pieces[index].size } else { 0 }
+}
+
+proof fn chain_holds_piece(pieces: [List<u8>], index: Int) {
+  require 0 <= index < pieces.size
+  claim appears_at(chained(pieces), pieces[index], piece_start(pieces, index))
+
+  if index < pieces.size - 1 { chain_holds_piece(pieces[..pieces.size - 1], index) }
+}
+
+// A word in the letters that closing takes off also appears one turn of the ring earlier.
+proof fn closing_keeps_word(line: [u8], min_size: Int, word: [u8], start: Int) {
+  require appears_at(line, word, start), 0 < word.size <= min_size
+  claim is_readable(closed(line, min_size), word)
+  decreases start
+
+  size = closed(line, min_size).size
+  prove every i in size..line.size { line[i] == line[i - size] }
+  if start >= size {
+    closing_keeps_word(line, min_size, word, start - size)
+  } else {
+    prove reads_at(closed(line, min_size), word, start)
+  }
+}
