@@ -82,6 +82,23 @@ pub fn Board.judge(self, move: Move, limit: Int) -> Verdict {
     every word in @claimed { is_readable(@proposed(move), word.bytes) }
   }
 
+  // The other reasons are only given when they're true.
+  claim if result is :refused(:no_such_position) { not move.is_on(@ring.size) }
+  claim if result is :refused(:stretch_too_long) {
+    move.is_on(@ring.size) and not move.rewrites_little(@ring)
+  }
+
+  claim if result is :refused(:already_claimed) { move is :add(word, _, _) and @claimed.has(word) }
+  claim if result is :refused(:word_not_readable) {
+    move is :add(word, _, _) and not is_readable(@proposed(move), word.bytes)
+  }
+
+  claim if result is :refused(:not_tighter) {
+    move is :tighten(_) and @proposed(move).size >= @ring.size
+  }
+
+  claim if result is :refused(:too_long(size)) { size == @proposed(move).size and size > limit }
+
   if not move.is_on(@ring.size) { return :refused(:no_such_position) }
   if not move.is_short(@ring.size) { return :refused(:stretch_too_long) }
   if move is :add(word, _, _) and @claimed.has(word) { return :refused(:already_claimed) }
@@ -108,10 +125,21 @@ pub fn Board.judge(self, move: Move, limit: Int) -> Verdict {
   }
 }
 
+// This board is what a legal move leaves: the judged ring, turned to start at the opening word, and
+// the words that were claimed before, with any that the move adds.
+pub spec fn Board.follows(self, before: Board, move: Move, limit: Int) -> Bool {
+  before.judge(move, limit) is :legal(next, _)
+    and (any turn in 0..next.size { @ring == rotated(next, turn) })
+    and reads_at(@ring, @claimed[0].bytes, 0)
+    and @claimed == if move is :add(word, _, _) { before.claimed + [word] } else { before.claimed }
+}
+
 // Makes a legal move, and returns its score.
 pub fn Board.play(edit self, move: Move, limit: Int) -> Int fails Refusal {
   claim fails == ((old self).judge(move, limit) is :refused(_))
+  claim if fails refusal { (old self).judge(move, limit) == :refused(refusal) }
   claim if fails { self == old self }
+  claim if succeeds { @follows(old self, move, limit) }
   claim if succeeds {
     (old self).judge(move, limit) is :legal(_, score) and result == score
   }
@@ -142,6 +170,8 @@ pub fn Board.play(edit self, move: Move, limit: Int) -> Int fails Refusal {
 fn headed(letters: [u8], take claimed: List<Text>) -> Board {
   proved require claimed.size > 0, every word in claimed { is_readable(letters, word.bytes) }
   claim result.claimed == claimed and result.ring.size == letters.size
+  claim any turn in 0..letters.size { result.ring == rotated(letters, turn) }
+  claim reads_at(result.ring, claimed[0].bytes, 0)
 
   head = ring.find(letters, claimed[0].bytes) else panic("a claimed word is readable")
   turned = rotate(letters, head)

@@ -66,14 +66,29 @@ fn Game.is_on_list(self, move: Move) -> Bool {
   if move is :add(word, _, _) { @setup.words.all.has(word) } else { true }
 }
 
+// Why this player can't take a turn now, if they can't.
+spec fn Game.turn_refusal(self, name: Str) -> Refusal? {
+  if @progress.ending is not none { return :game_over }
+  if every player in @players { player.name != name } { return :not_playing }
+  if @players[@progress.seat].name != name { return :not_your_turn }
+  none
+}
+
+// Why nobody could make this move now, if they couldn't. The board's reason is passed on whole, so
+// what `Board.judge` claims about lost words holds for the refusal that a player gets.
+spec fn Game.move_refusal(self, move: Move) -> Refusal? {
+  if @progress.ending is not none { return :game_over }
+  if move is :add(word, _, _) and not @setup.words.all.has(word) { return :not_on_list }
+  if @board.judge(move, @progress.limit) is :refused(reason) { return :illegal(reason) }
+  none
+}
+
 // Makes the move, ends the turn, and returns the move's score.
 pub fn Game.play(edit self, name: Str, move: Move) -> Int fails Refusal {
-  claim succeeds
-    == (not (old self).is_over()
-      and (old self).current_player().name == name
-      and (old self).is_on_list(move)
-      and (old @board).judge(move, old @progress.limit) is :legal(_, _))
-  claim if fails { identical(self, old self) }
+  claim match (old self).turn_refusal(name) else (old self).move_refusal(move) {
+    some(refusal) => fails given and given == refusal and identical(self, old self)
+    none => succeeds and @board.follows(old @board, move, old @progress.limit)
+  }
 
   // A move never takes the ring past this round's limit, or drops a claimed word.
   claim if succeeds {
@@ -104,10 +119,11 @@ pub fn Game.play(edit self, name: Str, move: Move) -> Int fails Refusal {
 
 // Returns the board and the score that the move would give now, whoever's turn it is.
 pub fn Game.preview(self, move: Move) -> (Board, Int) fails Refusal {
-  claim succeeds
-    == (not @is_over()
-      and @is_on_list(move)
-      and @board.judge(move, @progress.limit) is :legal(_, _))
+  claim match @move_refusal(move) {
+    some(refusal) => fails given and given == refusal
+    none => succeeds and result.0.follows(@board, move, @progress.limit)
+  }
+
   claim if succeeds {
     @board.judge(move, @progress.limit) is :legal(_, score) and result.1 == score
   }
@@ -120,8 +136,11 @@ pub fn Game.preview(self, move: Move) -> (Board, Int) fails Refusal {
 }
 
 pub fn Game.pass(edit self, name: Str) fails Refusal {
-  claim succeeds == (not (old self).is_over() and (old self).current_player().name == name)
-  claim if fails { identical(self, old self) }
+  claim match (old self).turn_refusal(name) {
+    some(refusal) => fails given and given == refusal and identical(self, old self)
+    none => succeeds
+  }
+
   claim @board == old @board and @players == old @players
 
   @check_turn(name)
