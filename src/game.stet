@@ -39,11 +39,46 @@ pub type Game {
   claim every word in @board.claimed { @setup.words.all.has(word) }
   // Points can't be farmed: all together, they never come to more than the ring really saves.
   claim @players.sum(player => player.score) <= @board.letters_saved()
+  // A name stands for one seat.
+  claim every i in 0..@players.size {
+    every j in 0..i { @players[i].name != @players[j].name }
+  }
+  // Nobody changes seats, and the host's choices stand.
+  claim every method {
+    @names() == (old self).names() and identical(@setup, old @setup)
+  }
+  // The turn never goes back within a round, and the allowed length is the same all through one.
+  claim every method {
+    @progress.round == old @progress.round + 1
+      or (@progress.round == old @progress.round
+        and @progress.seat >= old @progress.seat
+        and @progress.limit == old @progress.limit)
+  }
+  // A finished game's result is final.
+  claim every method {
+    if old @progress.ending is not none {
+      @progress == old @progress and @board == old @board and @scores() == (old self).scores()
+    }
+  }
+
+pub spec fn Game.names(self) -> [Text] { @players.map(player => player.name) }
+
+pub spec fn Game.scores(self) -> [Int] { @players.map(player => player.score) }
+
+pub fn are_distinct(names: [Text]) -> Bool {
+  every i in 0..names.size {
+    every j in 0..i { names[i] != names[j] }
+  }
+}
 
 pub type Refusal = game_over | not_playing | not_your_turn | not_on_list | illegal(board.Refusal)
 
 pub fn Game.new(take setup: Setup, names: [Text], games_played: Size) -> Game {
-  require names.size > 0
+  require names.size > 0, are_distinct(names)
+  claim result.names() == names and identical(result.setup, setup)
+  claim every player in result.players { player.score == 0 and not player.is_away }
+  claim result.progress
+    == Progress { round: 1, limit: setup.length, seat: 0, has_anyone_moved: false, ending: none }
 
   opening = Board(setup.words.opening(games_played))
   progress = Progress { limit: setup.length }
@@ -83,11 +118,54 @@ spec fn Game.move_refusal(self, move: Move) -> Refusal? {
   none
 }
 
+// The turn that stood at `before` has ended, and the game has gone on from there as it should.
+pub spec fn Game.has_ended_turn(self, before: Progress) -> Bool {
+  // The next player who's here has the turn, in the same round and under the same limit.
+  if any seat in before.seat + 1..@players.size { not @players[seat].is_away } {
+    return @is_first_present(before.seat + 1)
+      and @progress == Progress { ..before, seat: @progress.seat }
+  }
+
+  // Otherwise the round is over, and the game may be too.
+  if every player in @players { player.is_away } {
+    return @progress == Progress { ..before, ending: :everyone_away }
+  }
+
+  if @board.ring.size > before.limit {
+    return @progress == Progress { ..before, ending: :too_long }
+  }
+
+  if not before.has_anyone_moved {
+    return @progress == Progress { ..before, ending: :nobody_moved }
+  }
+
+  if before.limit - @setup.shrink < 1 {
+    return @progress == Progress { ..before, ending: :no_room_left }
+  }
+
+  @is_first_present(0)
+    and @progress.round == before.round + 1
+    and @progress.limit == before.limit - @setup.shrink
+    and not @progress.has_anyone_moved
+    and @progress.ending is none
+}
+
+// The turn is with the first player who's here, counting from this seat.
+spec fn Game.is_first_present(self, from: Int) -> Bool {
+  0 <= from <= @progress.seat
+    and not @players[@progress.seat].is_away
+    and every seat in from..@progress.seat { @players[seat].is_away }
+}
+
 // Makes the move, ends the turn, and returns the move's score.
 pub fn Game.play(edit self, name: Str, move: Move) -> Int fails Refusal {
   claim match (old self).turn_refusal(name) else (old self).move_refusal(move) {
     some(refusal) => fails given and given == refusal and identical(self, old self)
     none => succeeds and @board.follows(old @board, move, old @progress.limit)
+  }
+
+  claim if succeeds {
+    @has_ended_turn(Progress { ..old @progress, has_anyone_moved: true })
   }
 
   // A move never takes the ring past this round's limit, or drops a claimed word.
@@ -138,7 +216,7 @@ pub fn Game.preview(self, move: Move) -> (Board, Int) fails Refusal {
 pub fn Game.pass(edit self, name: Str) fails Refusal {
   claim match (old self).turn_refusal(name) {
     some(refusal) => fails given and given == refusal and identical(self, old self)
-    none => succeeds
+    none => succeeds and @has_ended_turn(old @progress)
   }
 
   claim @board == old @board and @players == old @players
@@ -149,7 +227,17 @@ pub fn Game.pass(edit self, name: Str) fails Refusal {
 
 // Skips a player's turns, or stops skipping them. Their seat and score are kept.
 pub fn Game.set_away(edit self, name: Str, is_away: Bool) {
-  claim @board == old @board
+  claim @board == old @board and @scores() == (old self).scores()
+  claim every seat, player in @players {
+    player.is_away == if player.name == name { is_away } else { (old @players)[seat].is_away }
+  }
+
+  // Going away in your own turn is a pass. Nothing else moves the turn, or takes anyone's.
+  claim if is_away and (old self).turn_refusal(name) is none {
+    @has_ended_turn(old @progress)
+  } else {
+    @progress == old @progress
+  }
 
   seat = @seat_of(name) else return
   @players[seat].is_away = is_away
@@ -191,6 +279,12 @@ fn next_present(players: [Player], from: Size) -> Size? {
 
 // Everyone with the top score.
 pub fn Game.leaders(self) -> List<Text> {
+  claim every player in @players {
+    result.has(player.name) == every other in @players { other.score <= player.score }
+  }
+
+  claim every name in result { @names().has(name) }
+
   best = @players.map(player => player.score).max()
   @players.filter(player => player.score == best).map(player => player.name)
 }
