@@ -102,7 +102,7 @@ fn Game.is_on_list(self, move: Move) -> Bool {
 }
 
 // Why this player can't take a turn now, if they can't.
-spec fn Game.turn_refusal(self, name: Str) -> Refusal? {
+pub spec fn Game.turn_refusal(self, name: Str) -> Refusal? {
   if @progress.ending is not none { return :game_over }
   if every player in @players { player.name != name } { return :not_playing }
   if @players[@progress.seat].name != name { return :not_your_turn }
@@ -111,7 +111,7 @@ spec fn Game.turn_refusal(self, name: Str) -> Refusal? {
 
 // Why nobody could make this move now, if they couldn't. The board's reason is passed on whole, so
 // what `Board.judge` claims about lost words holds for the refusal that a player gets.
-spec fn Game.move_refusal(self, move: Move) -> Refusal? {
+pub spec fn Game.move_refusal(self, move: Move) -> Refusal? {
   if @progress.ending is not none { return :game_over }
   if move is :add(word, _, _) and not @setup.words.all.has(word) { return :not_on_list }
   if @board.judge(move, @progress.limit) is :refused(reason) { return :illegal(reason) }

@@ -2,7 +2,7 @@
 import shared_state { SharedState, Table, Tx, Visitor }
 import tasks
 import ./command { Command }
-import ./game { Game, Setup }
+import ./game { Game, Progress, Setup }
 import ./move { Move }
 import ./view
 
@@ -26,11 +26,63 @@ pub type Room {
   games_started: Size = 0,
   turn_deadline: MonotonicTime? = none,
 }
+  // This isn't claimed of every Room, since the private methods each do only part of a change.
+  claim every pub method {
+    if (old self).is_in_order() { @is_in_order() }
+  }
+
+spec fn Room.is_playing(self) -> Bool { @game is some(current) and current.progress.ending is none }
+
+spec fn Room.is_in_order(self) -> Bool {
+  @names.size <= 32
+    and (every i in 0..@names.size {
+      every j in 0..i { @names[i] != @names[j] }
+    })
+    // A game never waits for someone who has left.
+    and (if @is_playing() and @game is some(current) {
+      every player in current.players { player.is_away or @names.has(player.name) }
+    })
+    // A turn is timed whenever there's someone to keep waiting.
+    and (@turn_deadline is not none) == (@is_playing() and @names.size > 1)
+}
+
+// The room has the same game as before, with the same ring, words and scores.
+spec fn Room.has_same_standing(self, before: Room) -> Bool {
+  match before.game {
+    some(was) => @game is some(now)
+      and now.board == was.board
+      and now.names() == was.names()
+      and now.scores() == was.scores()
+    none => @game is none
+  }
+}
+
+spec fn Room.is_turn_of(self, name: Str) -> Bool {
+  @game is some(current) and current.turn_refusal(name) is none
+}
+
+// The turn is where it was, and has no more time than it had.
+spec fn Room.has_same_turn(self, before: Room) -> Bool {
+  (if before.game is some(was) { @game is some(now) and now.progress == was.progress })
+    and if before.turn_deadline is not none and @turn_deadline is not none {
+      @turn_deadline == before.turn_deadline
+    }
+}
+
+spec fn Room.has_ended_turn(self, before: Room) -> Bool {
+  before.game is some(was) and @game is some(now) and now.has_ended_turn(was.progress)
+}
+
+fn Room.new(take setup: Setup, turn_time: TurnTime) -> Room {
+  claim result.is_in_order()
+
+  Room { setup, turn_time }
+}
 
 fn Room.visit_tables(edit self, edit visitor: Visitor) { @outboxes.visit(edit visitor) }
 
 pub fn new(take setup: Setup, turn_time: TurnTime) -> SharedState<Room> {
-  shared_state.new(Room { setup, turn_time }, Room.visit_tables)
+  shared_state.new(Room(setup, turn_time), Room.visit_tables)
 }
 
 // Is woken when something is added to this member's outbox.
@@ -43,6 +95,8 @@ pub fn Room.take_outbox(edit self, name: Str) -> Outbox {
 }
 
 pub fn Room.tell(edit self, edit tx: Tx, name: Str, message: Str) {
+  claim identical(self, Room { ..old self, outboxes: @outboxes })
+
   edit outbox = @outboxes.at_to_edit(name)
   if outbox.is_last { return }
   outbox.is_last = outbox.text.size + message.size >= max_outbox_size
@@ -51,12 +105,17 @@ pub fn Room.tell(edit self, edit tx: Tx, name: Str, message: Str) {
 }
 
 fn Room.tell_everyone(edit self, edit tx: Tx, message: Str) {
+  claim identical(self, Room { ..old self, outboxes: @outboxes })
+
   for name in copy @names { @tell(edit tx, name, message) }
 }
 
 pub type Entry = entered | name_taken | room_full
 
 pub fn Room.enter(edit self, edit tx: Tx, name: Str) -> Entry {
+  claim (result == :entered) == (not (old @names).has(name) and old @names.size < 32)
+  claim @has_same_standing(old self) and @has_same_turn(old self)
+
   if @names.has(name) { return :name_taken }
   if @names.size >= max_members { return :room_full }
   @tell_everyone(edit tx, "{name} is here.")
@@ -70,6 +129,13 @@ pub fn Room.enter(edit self, edit tx: Tx, name: Str) -> Entry {
 }
 
 pub fn Room.leave(edit self, edit tx: Tx, name: Str) {
+  claim not @names.has(name) and @has_same_standing(old self)
+  claim if (old self).is_turn_of(name) {
+    @has_ended_turn(old self)
+  } else {
+    @has_same_turn(old self)
+  }
+
   @names.retain(other => other != name)
   @outboxes.remove(name)
   @tell_everyone(edit tx, "{name} has left.")
@@ -78,6 +144,23 @@ pub fn Room.leave(edit self, edit tx: Tx, name: Str) {
 }
 
 pub fn Room.obey(edit self, edit tx: Tx, name: Str, command: Command) {
+  require @names.has(name)
+
+  // A legal move or pass is made. Nothing else that anyone types changes a game that's under way,
+  // or buys more time.
+  claim if (old self).is_playing() and old @game is some(was) {
+    is_own_turn = was.turn_refusal(name) is none
+    match command {
+      :play(move) if is_own_turn and was.move_refusal(move) is none => {
+        @game is some(now)
+          and now.board.follows(was.board, move, was.progress.limit)
+          and now.has_ended_turn(Progress { ..was.progress, has_anyone_moved: true })
+      }
+      :pass if is_own_turn => @has_same_standing(old self) and @has_ended_turn(old self)
+      else => @has_same_standing(old self) and @has_same_turn(old self)
+    }
+  }
+
   @set_away(edit tx, name, false)  // Any command brings back a player who ran out of time.
   {
     match command {
@@ -182,9 +265,17 @@ fn Room.update_clock(edit self) {
   }
 }
 
-fn Room.end_late_turn(edit self, edit tx: Tx) {
+fn Room.end_late_turn(edit self, edit tx: Tx, now: MonotonicTime) {
+  claim if (old self).is_in_order() { @is_in_order() }
+  claim @has_same_standing(old self)
+  claim if (old self).is_playing() and old @turn_deadline is some(deadline) and now >= deadline {
+    @has_ended_turn(old self)
+  } else {
+    @has_same_turn(old self)
+  }
+
   deadline = @turn_deadline else return
-  if Clock.monotonic() < deadline { return }
+  if now < deadline { return }
   edit current = @game else panic("the clock only runs in a game")
   name = current.current_player().name
   current.set_away(name, true)
@@ -194,7 +285,10 @@ fn Room.end_late_turn(edit self, edit tx: Tx) {
 pub fn run_clock() {
   while tasks.sleep(1s) is :woke {
     tasks.isolated(
-      () => shared_state.change(Shared, (state, tx) => state.end_late_turn(edit tx))
+      () => shared_state.change(
+        Shared,
+        (state, tx) => state.end_late_turn(edit tx, Clock.monotonic()),
+      )
     ) catch why {
       Log.line("a late turn couldn't be ended: {why}")
     }
