@@ -73,6 +73,17 @@ spec fn Room.has_ended_turn(self, before: Room) -> Bool {
   before.game is some(was) and @game is some(now) and now.has_ended_turn(was.progress)
 }
 
+// Any game that was under way now has this player as away, or as here, and the rest as they were.
+spec fn Room.has_marked(self, before: Room, name: Str, is_away: Bool) -> Bool {
+  if before.is_playing() and before.game is some(was) {
+    @game is some(now)
+      and now.players.size == was.players.size
+      and every seat, player in now.players {
+        player.is_away == if player.name == name { is_away } else { was.players[seat].is_away }
+      }
+  }
+}
+
 fn Room.new(take setup: Setup, turn_time: TurnTime) -> Room {
   claim result.is_in_order()
 
@@ -115,6 +126,7 @@ pub type Entry = entered | name_taken | room_full
 pub fn Room.enter(edit self, edit tx: Tx, name: Str) -> Entry {
   claim (result == :entered) == (not (old @names).has(name) and old @names.size < 32)
   claim @has_same_standing(old self) and @has_same_turn(old self)
+  claim if result == :entered { @has_marked(old self, name, false) }
 
   if @names.has(name) { return :name_taken }
   if @names.size >= max_members { return :room_full }
@@ -130,6 +142,7 @@ pub fn Room.enter(edit self, edit tx: Tx, name: Str) -> Entry {
 
 pub fn Room.leave(edit self, edit tx: Tx, name: Str) {
   claim not @names.has(name) and @has_same_standing(old self)
+  claim @has_marked(old self, name, true)
   claim if (old self).is_turn_of(name) {
     @has_ended_turn(old self)
   } else {
@@ -145,6 +158,7 @@ pub fn Room.leave(edit self, edit tx: Tx, name: Str) {
 
 pub fn Room.obey(edit self, edit tx: Tx, name: Str, command: Command) {
   require @names.has(name)
+  claim @has_marked(old self, name, false)
 
   // A legal move or pass is made. Nothing else that anyone types changes a game that's under way,
   // or buys more time.
@@ -268,10 +282,12 @@ fn Room.update_clock(edit self) {
 fn Room.end_late_turn(edit self, edit tx: Tx, now: MonotonicTime) {
   claim if (old self).is_in_order() { @is_in_order() }
   claim @has_same_standing(old self)
-  claim if (old self).is_playing() and old @turn_deadline is some(deadline) and now >= deadline {
-    @has_ended_turn(old self)
+  claim if old @turn_deadline is some(deadline) and now >= deadline {
+    if (old self).is_playing() and old @game is some(was) {
+      @has_ended_turn(old self) and @has_marked(old self, was.players[was.progress.seat].name, true)
+    }
   } else {
-    @has_same_turn(old self)
+    identical(self, old self)
   }
 
   deadline = @turn_deadline else return

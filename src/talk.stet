@@ -46,6 +46,7 @@ pub fn handle_connection(edit connection: listener.Connection) {
       continue
     }
 
+    // allow(slow-guard): it looks for one name among at most 32
     shared_state.change(Shared, (state, tx) => state.obey(edit tx, name, order))
   }
 }
