@@ -1,3 +1,4 @@
+import random
 import ./words
 
 test "an outbox that isn't emptied stops growing, and ends its connection" {
@@ -12,4 +13,179 @@ test "an outbox that isn't emptied stops growing, and ends its connection" {
   outbox = room.take_outbox("deaf")
   expect outbox.is_last and outbox.text.ends_with("a\nYou fell too far behind.\n")
   expect outbox.text.size < max_outbox_size + 100
+}
+
+// The rest of this file checks what the proofs don't reach: that a line which a player types means
+// what README.md says, and that the reply tells the truth. Its model works on text, a letter at a
+// time, and calls none of the game's code.
+
+// Three letters make for many overlaps, and for words that are already there.
+const model_words: List<Text> = [
+  "abca", "aa", "ab", "ba", "cb", "cc", "bab", "cab", "acb", "bcc", "cba", "abab", "ccab", "bacbc",
+  "cabbac",
+]
+
+type Model { ring: Text = "abca", claimed: List<Text> = ["abca"] }
+
+// A line to type, with the word that it claims and the ring that it should make.
+type Proposal { line: Text, word: Text?, ring: Text, is_short: Bool = true }
+
+type Outcome = scores(Int) | refused(Text)
+
+fn reads(ring: Str, word: Str) -> Bool { word.size <= ring.size and "{ring}{ring}".contains(word) }
+
+fn Model.stretch(self, first: Int, last: Int) -> Text {
+  var letters = "", position = first
+  loop {
+    letters.add(@ring[position - 1..position])
+    if position == last { return letters }
+    position = position % @ring.size + 1
+  }
+}
+
+// The whole ring, starting just after this position.
+fn Model.from_after(self, position: Int) -> Text { @stretch(position % @ring.size + 1, position) }
+
+fn Model.draw_add(self, edit rng: random.Rng) -> Proposal {
+  word = model_words[rng.below(model_words.size)]
+  if rng.below(8) == 0 { return Proposal { line: "add {word}", word, ring: @ring } }
+
+  other = model_words[rng.below(model_words.size)]
+  (suffix, written): (Text, Text) = match rng.below(6) {
+    0 => (" -", "")
+    1 => (" {other}", other)
+    else => ("", word)
+  }
+
+  first = 1 + rng.below(@ring.size)
+  if rng.below(3) == 0 {
+    return Proposal {
+      line: "add {word} after {first}{suffix}",
+      word,
+      ring: written + @from_after(first),
+    }
+  }
+
+  last = 1 + rng.below(@ring.size)
+  span = if first == last { "{first}" } else { "{first}-{last}" }
+  replaced = @stretch(first, last).size
+  ring = written + @from_after(last)[..@ring.size - replaced]
+  Proposal { line: "add {word} {span}{suffix}", word, ring, is_short: replaced <= 8 }
+}
+
+fn Model.draw_tighten(self, edit rng: random.Rng) -> Proposal {
+  var line = "tighten", ring = ""
+  for _ in 0..=rng.below(3) {
+    first = 1 + rng.below(@ring.size)
+    last = 1 + rng.below(@ring.size)
+    line.add(" {first}-{last}")
+    piece = @stretch(first, last)
+    var shared = piece.size
+    while not ring.ends_with(piece[..shared]) { shared -= 1 }
+    ring.add(piece[shared..])
+  }
+
+  var size = min(ring.size, @claimed.map(word => word.size).max() else 0)
+  while not ring.starts_with(ring[size..]) { size += 1 }
+  Proposal { line, word: none, ring: ring[..size] }
+}
+
+fn Model.judge(self, proposal: Proposal, limit: Int) -> Outcome {
+  if not proposal.is_short {
+    return :refused("a move may replace up to 8 letters, and write up to 16.")
+  }
+
+  if proposal.word is some(word) and @claimed.has(word) {
+    return :refused("that word is already claimed.")
+  }
+
+  lost = @claimed.filter(word => not reads(proposal.ring, word))
+  if not lost.is_empty() { return :refused("that would lose {lost.join(", ")}.") }
+
+  growth = proposal.ring.size - @ring.size
+  word = proposal.word else {
+    return if growth < 0 {
+      :scores(-growth)
+    } else {
+      :refused("that wouldn't make the ring any shorter.")
+    }
+  }
+
+  if not reads(proposal.ring, word) {
+    return :refused("your word wouldn't be readable on the ring.")
+  }
+
+  if proposal.ring.size > limit and growth >= 0 {
+    return :refused("the ring would have {proposal.ring.size} letters, which is more than allowed.")
+  }
+
+  :scores(if reads(@ring, word) { -growth } else { word.size - growth })
+}
+
+// Returns what the member is sent for typing this line.
+fn Room.reply_to(edit self, name: Str, line: Str) -> Text {
+  var tx = Tx.for_test()
+  @obey(edit tx, name, command.parse(line))
+  @take_outbox(name).text
+}
+
+// Returns the rest of the line that has this label.
+fn shown(reply: Str, label: Str) -> Text {
+  line = reply.lines().first_where(line => line.starts_with(label)) else panic("no {label}")
+  line.trim_prefix(label)
+}
+
+test "players are told what a plain model of the ring would tell them" (seed: u32) {
+  setup = Setup { words: Frozen.of(words.parse(model_words.join(" "))), length: 16, shrink: 1 }
+  var room = Room(setup, 1m), tx = Tx.for_test(), rng = random.new(seed)
+  names = ["ann", "bob"]
+  for name in names { _ = room.enter(edit tx, name) }
+  _ = room.reply_to("ann", "start")
+  _ = room.take_outbox("bob")
+
+  var model = Model {}, scores = [0, 0], turns = 0
+  for _ in 0..300 {
+    (mover, other) = (names[turns % 2], names[1 - turns % 2])
+    proposal = if rng.below(3) == 0 {
+      model.draw_tighten(edit rng)
+    } else {
+      model.draw_add(edit rng)
+    }
+
+    tried = room.reply_to(other, "try {proposal.line}")
+    reply = room.reply_to(mover, proposal.line)
+    heard = room.take_outbox(other).text
+
+    match model.judge(proposal, 16 - turns / 2) {
+      :refused(reason) => expect reply == "Refused: {reason}\n" and tried == reply and heard == ""
+      :scores(score) => {
+        ring = shown(reply, "Ring: ")
+        expect ring.size == proposal.ring.size
+          and reads(proposal.ring, ring)
+          and ring.starts_with("abca")
+        expect tried == "That would score {score}, and leave {ring.size} letters: {ring}\n"
+        expect shown(reply, "{mover} ").ends_with(", and scores {score}.") and heard == reply
+
+        model.ring = ring
+        if proposal.word is some(word) { model.claimed.push(word) }
+        scores[turns % 2] += score
+        turns += 1
+        expect shown(reply, "Scores: ") == "ann {scores[0]}, bob {scores[1]}"
+
+        // Each word really is at the place that's shown for it.
+        places = shown(reply, "Claimed: ")
+        expect places.count(",") + 1 == model.claimed.size
+        for i, entry in places.split_text(", ") {
+          (word, span) = entry.cut(' ')
+          (first, last) = (span else "").cut('-')
+          expect word == model.claimed[i]
+          expect first.to_int() is some(from)
+            and last?.to_int() is some(to)
+            and model.stretch(from, to) == word
+        }
+
+        if reply.contains("Game over") { return }
+      }
+    }
+  }
 }
