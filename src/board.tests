@@ -4,7 +4,11 @@ fn over(word: Str, first: Int, last: Int) -> Move { :add(word, :over(span(first,
 
 fn after(word: Str, position: Int) -> Move { :add(word, :after(position), word) }
 
-fn board_of(letters: Str, take claimed: List<Text>) -> Board { headed(letters.bytes, claimed) }
+fn board_of(letters: Str, take claimed: List<Text>) -> Board {
+  require claimed.size > 0, claimed.all(word => can_read(letters.bytes, word.bytes))
+
+  headed(letters.bytes, claimed)
+}
 
 test "a new word scores its overlap, even across the join" {
   var board = Board("serpent")

@@ -105,7 +105,10 @@ fn start_game(names: [Str]) {
 test "a game starts from the host's first word, and the next from the second" with scenarios {
   with_server(() => {
     enter(["ann", "bob"])
-    expect send("ann", "pass\n") == "Refused: no game has started. Type start.\n"
+    for line in ["pass", "add pen", "try add pen"] {
+      expect send("ann", "{line}\n") == "Refused: no game has started. Type start.\n"
+    }
+
     opening = send("bob", "start\n")
     expect opening.contains("Round 1. The serpent has 7 letters and is allowed 20")
     expect opening.ends_with("Claimed: serpent 1-7\nScores: ann 0, bob 0\nIt's ann's turn.\n")
@@ -346,5 +349,101 @@ test "a member who stops reading is dropped, and holds nobody up" with scenarios
     expect send("ann", "add trust 7\n").starts_with("ann adds trust")
     wait(2m)
     expect receive("ann") == "deaf has left.\n"
+  })
+}
+
+test "a player who stops reading in their own turn is dropped, and the turn moves on"
+    with scenarios {
+  with_server(() => {
+    start_game(["deaf", "bob"])
+    _ = write_bytes("deaf", "help\n".repeat(1000), 0s)
+    wait(50s)
+    expect send("bob", "who\n") == "Here: deaf, bob\n"
+
+    // That's well before the turn's three minutes are up.
+    wait(20s)
+    news = receive("bob")
+    expect news.starts_with("deaf has left.\ndeaf's turn is skipped.\n")
+    expect news.ends_with("Scores: deaf 0 (away), bob 0\nIt's bob's turn.\n")
+  })
+}
+
+test "a player keeps their score while they're gone" with scenarios {
+  with_server(() => {
+    start_game(["ann", "bob"])
+    _ = send("ann", "add toes 7-1\n")
+    close("ann")
+    wait(1s)
+    expect send("bob", "add pen\n").ends_with("Scores: ann 2 (away), bob 0\nIt's bob's turn.\n")
+    expect send("ann", "ann\n").ends_with("Scores: ann 2, bob 0\nIt's bob's turn.\n")
+  })
+}
+
+test "when one player moves as the next one quits, the move counts and the third has the turn"
+    with scenarios {
+  with_server(() => {
+    start_game(["ann", "bob", "cy"])
+    lines = [("ann", "add trust 7\n"), ("bob", "quit\n"), ("dee", "dee\n")]
+    _ = simulate(only: [], () => tasks.map(lines, ((name, line)) => send(name, line)))
+    wait(5s)
+    expect send("cy", "board\n").ends_with("Scores: ann 1, bob 0 (away), cy 0\nIt's cy's turn.\n")
+  })
+}
+
+test "the host's options set the length, the shrinking and the clock" with scenarios {
+  settings: List<Text> = [
+    "--listen", "127.0.0.1:8090", "--length", "16", "--shrink", "16", "--turn-time", "20s",
+  ]
+  scenarios.run(main, settings: settings, () => {
+    start_game(["ann", "bob"])
+    expect send("ann", "add pen\n").contains("is allowed 16: 9 to spare.")
+    wait(17s)
+    expect receive("ann") == ""
+    wait(4s)
+    expect receive("ann").contains("Game over: the serpent can't get any tighter.")
+    expect send("ann", "try add trust 7\n")
+      == "Refused: the game is over. Type start to play again.\n"
+  })
+}
+
+test "a client has a minute to give a name" with scenarios {
+  with_server(() => {
+    expect receive("ann") == greeting
+    wait(55s)
+    expect not write_bytes("ann", "", 1s).is_closed()
+    wait(10s)
+    expect write_bytes("ann", "", 1s).is_closed()
+  })
+}
+
+test "a member may be silent for two hours" with scenarios {
+  with_server(() => {
+    enter(["ann"])
+    wait(119m)
+    expect receive("ann") == ""
+    wait(2m)
+    expect receive("ann") == "You've been silent for too long. Goodbye.\n"
+  })
+}
+
+test "the longest name and the longest line are accepted" with scenarios {
+  with_server(() => {
+    name = "abcdefghijklmno9"
+    enter([name])
+    expect send(name, "{"who".pad_end(1024)}\n") == "Here: {name}\n"
+  })
+}
+
+test "each game, the next of three players goes first" with scenarios {
+  with_server(() => {
+    enter(["ann", "bob", "cy"])
+    for order in [["ann", "bob", "cy"], ["bob", "cy", "ann"], ["cy", "ann", "bob"]] {
+      expect send("ann", "start\n")
+        .ends_with("Scores: {order[0]} 0, {order[1]} 0, {order[2]} 0\nIt's {order[0]}'s turn.\n")
+      for name in order { _ = send(name, "pass\n") }
+    }
+
+    // A finished game's words can be claimed in the next.
+    expect send("ann", "words\n").ends_with("cat dog pen rust serpent toes trust\n")
   })
 }

@@ -57,3 +57,8 @@ test "a long list of words is cut short, and says so" {
   expect rows[20] == "...and 3 more. Type words LETTERS to search them."
   expect word_list(List.filled(200, "cat")).lines().size == 20
 }
+
+test "the words that are shown are the host's first 200, sorted" {
+  text = word_list(List.filled(199, "dog") + ["cat", "ant"])
+  expect text.starts_with("cat dog dog") and not text.contains("ant")
+}
