@@ -69,6 +69,7 @@ proof fn same_ring_results(
   require move.is_on(letters.size), turned_move.is_on(turned.size)
   claim turned_move.apply(turned, longest_word) == move.apply(letters, longest_word)
 
+  // Renumbered, a place leaves the same letters alone, and a piece has the same letters in it.
   if move is :add(_, place, _) and turned_move is :add(_, turned_place, _) {
     prove outside(turned, turned_place) == outside(letters, place)
   }
@@ -77,8 +78,5 @@ proof fn same_ring_results(
     prove every i in 0..pieces.size {
       inside(turned, turned_pieces[i]) == inside(letters, pieces[i])
     }
-
-    prove turned_pieces.map(piece => inside(turned, piece))
-      == pieces.map(piece => inside(letters, piece))
   }
 }

@@ -58,7 +58,6 @@ pub proof fn tighten_keeps_whole_words(
   letters = pieces.map(piece => inside(board.ring, piece))
   line = chained(letters)
   chain_holds_piece(letters, index)
-  prove appears_at(line, word.bytes, piece_start(letters, index) + start)
   closing_keeps_word(line, board.longest_word(), word.bytes, piece_start(letters, index) + start)
 }
 
@@ -79,11 +78,8 @@ proof fn closing_keeps_word(line: [u8], min_size: Int, word: [u8], start: Int) {
   claim is_readable(closed(line, min_size), word)
   decreases start
 
+  // Past the size of the ring, the line only repeats itself.
   size = closed(line, min_size).size
   prove every i in size..line.size { line[i] == line[i - size] }
-  if start >= size {
-    closing_keeps_word(line, min_size, word, start - size)
-  } else {
-    prove reads_at(closed(line, min_size), word, start)
-  }
+  if start >= size { closing_keeps_word(line, min_size, word, start - size) }
 }
