@@ -10,7 +10,8 @@ Each has the answer that the program gives today.
 - **What if the allowed length shrinks below the ring's?** Nothing is cut off. Until the ring fits,
   every move has to shorten it, and if it's still too long when that round ends, the game is over.
 - **What does a wasteful move score?** Less than nothing. Otherwise a player could pad the ring for
-  free, and be paid for taking the padding out.
+  free, and be paid for taking the padding out. A player can still pad it at their own cost, for a
+  friend to score.
 - **What if a player's own earlier move made a word appear?** It still counts as already present.
   Only the move that claims a word can score for its overlap.
 
@@ -35,8 +36,8 @@ Each has the answer that the program gives today.
   goes first. Someone who comes later watches. A tie is shared.
 - A player who disconnects is skipped, and keeps their seat and score for whoever next gives that
   name. When every player is away, the game is over.
-- A player who runs out of time is skipped until they type a command. The clock doesn't run for
-  someone who's alone in the room.
+- A player who runs out of time is skipped until they type a command, which a mistyped line isn't.
+  The clock doesn't run for someone who's alone in the room.
 - Case doesn't matter. A name is 1 to 16 letters or digits, and anything else closes the connection.
   After the name, a mistyped command is only explained.
 - The room holds 32 people. A connection is closed after a line of over 1,024 bytes, a minute
