@@ -447,3 +447,26 @@ test "each game, the next of three players goes first" with scenarios {
     expect send("ann", "words\n").ends_with("cat dog pen rust serpent toes trust\n")
   })
 }
+
+test "a player may stop to think halfway through a line" with scenarios {
+  with_server(() => {
+    start_game(["ann", "bob"])
+    _ = send("ann", "add tr")
+    wait(2m)
+    expect send("ann", "ust 7\n").starts_with("ann adds trust")
+  })
+}
+
+fn with_turn_time(turn_time: Duration, scenario: fn()) {
+  settings: List<Text> = ["--listen", "127.0.0.1:8090", "--turn-time", "{turn_time}"]
+  scenarios.run(main, settings: settings, scenario)
+}
+
+test "a turn may take over two hours, if the host allows that" with scenarios {
+  with_turn_time(3h, () => {
+    start_game(["ann", "bob"])
+    wait(150m)
+    expect send("ann", "add trust 7\n").starts_with("ann adds trust")
+    expect receive("bob").ends_with("It's bob's turn.\n")
+  })
+}
