@@ -470,3 +470,23 @@ test "a turn may take over two hours, if the host allows that" with scenarios {
     expect receive("bob").ends_with("It's bob's turn.\n")
   })
 }
+
+// Only the turn's clock may hurry a player, however slow the others are and whatever has been
+// typed.
+test "players who each take nearly all their time stay connected for the round" with scenarios {
+  (turn_time, count) = each((2m, 1), (3m, 32), (5m, 32), (70m, 2), (3h, 3))
+  typed_early = each("", "pa", "pass")
+  with_turn_time(turn_time, () => {
+    names = List.filled_by(count, i => "p{i}")
+    enter(names)
+    _ = write_bytes(names[0], "start\n", 0s)
+    for name in names { _ = write_bytes(name, typed_early, 0s) }
+
+    for name in names {
+      wait(turn_time - 10s)
+      news = send(name, "pass\n".trim_prefix(typed_early))
+      expect news.contains("{name} passes.")
+      expect not news.contains("has left") and not news.contains("ran out of time")
+    }
+  })
+}
