@@ -40,6 +40,8 @@ Each has the answer that the program gives today.
   The clock doesn't run for someone who's alone in the room.
 - Case doesn't matter. A name is 1 to 16 letters or digits, and anything else closes the connection.
   After the name, a mistyped command is only explained.
-- The room holds 32 people. A connection is closed after a line of over 1,024 bytes, a minute
-  without a name, two hours of silence, or falling 256 KB or a minute behind in reading.
+- The room holds 32 people. A connection is closed after a line of over 1,024 bytes, or after falling
+  256 KB or a minute behind in reading.
+- A client may be silent for a minute until it has a name. After that it may be silent for two
+  hours, or for as long as 32 turns can take if that's longer, even halfway through a line.
 - `words` shows the first 200 matches in the host's list, sorted.

@@ -490,3 +490,22 @@ test "players who each take nearly all their time stay connected for the round" 
     }
   })
 }
+
+test "with long turns, a member may be silent for 32 of them" with scenarios {
+  with_turn_time(10m, () => {
+    enter(["ann"])
+    _ = send("ann", each("", "wh"))
+    wait(319m)
+    expect receive("ann") == ""
+    wait(3m)
+    expect receive("ann") == "You've been silent for too long. Goodbye.\n"
+  })
+}
+
+test "half a name buys no more than the usual minute" with scenarios {
+  with_server(() => {
+    expect send("ann", "an") == greeting
+    wait(65s)
+    expect receive("ann") == "You've been silent for too long. Goodbye.\n"
+  })
+}

@@ -8,6 +8,7 @@ import ./view
 
 pub const max_members = 32
 const max_outbox_size = 256 << 10  // A member who falls further behind than this is disconnected.
+const clock_tick = 1s
 const output_added = tasks.Notify.new()
 
 pub shared port Shared = SharedState<Room>
@@ -98,6 +99,10 @@ pub fn new(take setup: Setup, turn_time: TurnTime) -> SharedState<Room> {
 
 // Is woken when something is added to this member's outbox.
 pub fn output_for(name: Str) -> tasks.Notify { output_added.derive_from_text(name) }
+
+// How long a member may send nothing. It's never less than a full room's slowest round, so that a
+// player can wait for their turn, and then use all of it.
+pub fn Room.max_silence(self) -> Duration { max(2h, (@turn_time + clock_tick) * max_members) }
 
 pub fn Room.has_output(self, name: Str) -> Bool { @outboxes.at(name).text != "" }
 
@@ -299,7 +304,7 @@ fn Room.end_late_turn(edit self, edit tx: Tx, now: MonotonicTime) {
 }
 
 pub fn run_clock() {
-  while tasks.sleep(1s) is :woke {
+  while tasks.sleep(clock_tick) is :woke {
     tasks.isolated(
       () => shared_state.change(
         Shared,

@@ -7,12 +7,9 @@ import ./room { Shared }
 
 const max_line_size = 1024
 
-// A member may be silent for as long as it takes to watch a game.
-const member_idle_timeout = 2h
-
 pub const options: listener.Options = listener.Options {
   shutdown_timeout: 4s,
-  read_timeout: 60s,
+  idle_timeout: 60s,  // until the client has a name
   files_per_connection: 0,
 }
 
@@ -27,7 +24,7 @@ pub fn handle_connection(edit connection: listener.Connection) {
   connection.send("The Tightening Serpent. What's your name?\n")
   member = admit(edit connection) else return
   name = member.name
-  connection.idle_timeout = member_idle_timeout
+  connection.idle_timeout = shared_state.read(Shared, state => state.max_silence())
   loop {
     outbox = shared_state.change(Shared, (state, _) => state.take_outbox(name))
     connection.send(outbox.text)
