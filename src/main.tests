@@ -509,3 +509,34 @@ test "half a name buys no more than the usual minute" with scenarios {
     expect receive("ann") == "You've been silent for too long. Goodbye.\n"
   })
 }
+
+// Plays a game of passes among these players, and returns who went first.
+fn pass_a_game(names: [Str]) -> Text {
+  _ = send(names[0], "start\n")
+  first = names.first_where(name => send(name, "board\n").ends_with("It's {name}'s turn.\n"))
+  for _ in names {
+    for name in names { _ = send(name, "pass\n") }
+  }
+
+  first else panic("someone has the turn")
+}
+
+test "a newcomer doesn't let the same player go first again" with scenarios {
+  with_server(() => {
+    enter(["ann", "bob"])
+    for first in ["ann", "bob", "ann"] { expect pass_a_game(["ann", "bob"]) == first }
+    enter(["cy"])
+    expect pass_a_game(["ann", "bob", "cy"]) == "bob"
+  })
+}
+
+test "when someone leaves between games, the next player still goes first" with scenarios {
+  with_server(() => {
+    names = ["ann", "bob", "cy"]
+    enter(names)
+    for first in ["ann", "bob"] { expect pass_a_game(names) == first }
+    leaver = each("ann", "bob")
+    _ = send(leaver, "quit\n")
+    expect pass_a_game(names.filter(name => name != leaver)) == "cy"
+  })
+}
