@@ -85,6 +85,33 @@ spec fn Room.has_marked(self, before: Room, name: Str, is_away: Bool) -> Bool {
   }
 }
 
+// The first turn passes fairly from the latest game's first player to this member.
+spec fn Room.may_go_first(self, name: Str) -> Bool {
+  last = @game else return name == @names[0]
+  last_first = last.players[0].name
+
+  // Nobody goes first twice running, unless they're alone.
+  (name != last_first or @names.size == 1)
+    and if @names.find(last_first) is some(at) {
+      name == @names[(at + 1) % @names.size]
+    } else {
+      // With them gone, nobody who's still here from that game is passed over.
+      every seat, player in last.players {
+        if @names.has(player.name) {
+          any earlier in 0..=seat { last.players[earlier].name == name }
+        }
+      }
+    }
+}
+
+// There's a new game, for everyone who's here in the order that they came, from its first player.
+spec fn Room.has_started_fairly(self, before: Room) -> Bool {
+  @is_playing()
+    and @game is some(now)
+    and before.may_go_first(now.players[now.progress.seat].name)
+    and any at in 0..@names.size { now.names() == @names[at..] + @names[..at] }
+}
+
 fn Room.new(take setup: Setup, turn_time: TurnTime) -> Room {
   claim result.is_in_order()
 
@@ -178,6 +205,10 @@ pub fn Room.obey(edit self, edit tx: Tx, name: Str, command: Command) {
       :pass if is_own_turn => @has_same_standing(old self) and @has_ended_turn(old self)
       else => @has_same_standing(old self) and @has_same_turn(old self)
     }
+  }
+
+  claim if command is :start and (old self).is_in_order() and not (old self).is_playing() {
+    @has_started_fairly(old self)
   }
 
   @set_away(edit tx, name, false)  // Any command brings back a player who ran out of time.
