@@ -33,7 +33,8 @@ Each has the answer that the program gives today.
 - After each move the ring is renumbered so that the opening word starts at 1.
 - A tightened ring's two ends aren't overlapped so far that its longest word wouldn't fit.
 - Everyone in the room at `start` plays, in the order that they came, and each game the next of them
-  goes first. Someone who comes later watches. A tie is shared.
+  goes first. If the last game's first player has left, it's the next in that game who's still here.
+  Someone who comes later watches. A tie is shared.
 - A player who disconnects is skipped, and keeps their seat and score for whoever next gives that
   name. When every player is away, the game is over.
 - A player who runs out of time is skipped until they type a command, which a mistyped line isn't.

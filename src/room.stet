@@ -244,13 +244,30 @@ type GameUnderWay {}
 // Everyone who's here plays, in the order that they came. Each game, the next of them goes first.
 fn Room.start(edit self, edit tx: Tx, name: Str) {
   if @game is some(last) and not last.is_over() { fail GameUnderWay {} }
-  first = @games_started % @names.size
+  first = @next_to_go_first()
   @game = Game(@setup, @names[first..] + @names[..first], @games_started)
   @games_started += 1
   @announce(
     edit tx,
     "{name} starts a game. The allowed length shrinks by {@setup.shrink} each round, and a turn may take {@turn_time}.",
   )
+}
+
+// Where in `names` the next game's first player is.
+fn Room.next_to_go_first(self) -> Size {
+  require @names.size > 0
+  claim result < @names.size
+  claim if @is_in_order() { @may_go_first(@names[result]) }
+
+  last = @game else return 0
+  if @names.find(last.players[0].name) is some(at) { return (at + 1) % @names.size }
+
+  // The last game's first player has left, so it's whoever was next in that game and is still here.
+  for player in last.players {
+    if @names.find(player.name) is some(at) { return at }
+  }
+
+  0
 }
 
 fn Room.play(edit self, edit tx: Tx, name: Str, move: Move) {
