@@ -134,6 +134,8 @@ pub fn Room.max_silence(self) -> Duration { max(2h, (@turn_time + clock_tick) * 
 pub fn Room.has_output(self, name: Str) -> Bool { @outboxes.at(name).text != "" }
 
 pub fn Room.take_outbox(edit self, name: Str) -> Outbox {
+  claim identical(self, Room { ..old self, outboxes: @outboxes })
+
   replace(edit @outboxes.at_to_edit(name), Outbox {})
 }
 
@@ -157,6 +159,7 @@ pub type Entry = entered | name_taken | room_full
 
 pub fn Room.enter(edit self, edit tx: Tx, name: Str) -> Entry {
   claim (result == :entered) == (not (old @names).has(name) and old @names.size < 32)
+  claim @names == if result == :entered { old @names + [name] } else { old @names }
   claim @has_same_standing(old self) and @has_same_turn(old self)
   claim if result == :entered { @has_marked(old self, name, false) }
 
@@ -174,6 +177,7 @@ pub fn Room.enter(edit self, edit tx: Tx, name: Str) -> Entry {
 
 pub fn Room.leave(edit self, edit tx: Tx, name: Str) {
   claim not @names.has(name) and @has_same_standing(old self)
+  claim @names == (old @names).filter(other => other != name)
   claim @has_marked(old self, name, true)
   claim if (old self).is_turn_of(name) {
     @has_ended_turn(old self)
@@ -201,6 +205,10 @@ pub fn Room.obey(edit self, edit tx: Tx, name: Str, command: Command) {
         @game is some(now)
           and now.board.follows(was.board, move, was.progress.limit)
           and now.has_ended_turn(Progress { ..was.progress, has_anyone_moved: true })
+          and was.board.judge(move, was.progress.limit) is :legal(_, score)
+          and every seat, player in now.players {
+            player.score == was.players[seat].score + if player.name == name { score } else { 0 }
+          }
       }
       :pass if is_own_turn => @has_same_standing(old self) and @has_ended_turn(old self)
       else => @has_same_standing(old self) and @has_same_turn(old self)
