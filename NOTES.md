@@ -3,6 +3,15 @@
 ## Open questions about the spec
 Each has the answer that the program gives today.
 
+- **May a player score for a word that was there, by breaking it up and putting it back?** Yes,
+  since only the ring just before a move counts. On `stone`, claiming `nest` scores 0. But
+  `add one after 5 x` (-1) and then `add nest 6 -` (5) gain 4, and the ring is `stone` again. An
+  opponent who moves in between can take the 5. The alternative is that a word which has ever been
+  there never earns its letters. That costs honest play: after `add cat after 5`, `add nest 4-5`
+  would score -2 in place of 2, for a word that's no longer on the ring.
+- **Whose is the seat of a player who has disconnected?** Whoever next gives that name, even an
+  opponent. It isn't held against the room's 32, so a watcher can take the last place and shut the
+  player out. The alternative is a code for coming back, and a place that's kept until the game ends.
 - **Who is the host?** Whoever starts the server. It has one room, with one game at a time.
 - **May a word go more than once round the ring?** No. It may cross the join, but it can't use a
   letter twice, so `onion` can't be read on the ring `oni`.
@@ -21,7 +30,8 @@ Each has the answer that the program gives today.
    nothing, and it's still my turn.
 3. Rotating the ring never changes whether my move is legal, or what it scores.
 4. I score the letters that I saved. A word that was already there earns nothing for its overlap,
-   and nobody can farm points by loosening the ring and tightening it again.
+   and padding the ring costs what taking the padding out saves. The first open question has a way
+   to farm points that this leaves open.
 5. The allowed length shrinks each round, and no move takes the ring past it.
 6. Only the player whose turn it is can move, and only a word from the host's list can be claimed,
    once.
@@ -30,7 +40,8 @@ Each has the answer that the program gives today.
 ## Other rules that a player would notice
 - The first game's ring is the first word of the list, the second game's is the second, and so on.
   That word counts as claimed, and scores for nobody.
-- After each move the ring is renumbered so that the opening word starts at 1.
+- After each move the ring is renumbered so that the opening word starts at 1. If that word is there
+  more than once, a move may turn the ring to another copy, even if it changes no letters.
 - A tightened ring's two ends aren't overlapped so far that its longest word wouldn't fit.
 - Everyone in the room at `start` plays, in the order that they came, and each game the next of them
   goes first. If the last game's first player has left, it's the next in that game who's still here.

@@ -34,6 +34,18 @@ test "a word that's present only across the join is present" {
   expect board.play(over("nest", 4, 2), 40) == 0
 }
 
+// NOTES.md asks the owner about this. The first game farms points, and the second is honest play.
+test "a word that was present and got broken up counts as new again" {
+  var farmed = Board("stone")
+  expect farmed.play(:add("one", :after(5), "x"), 40) == -1
+  expect farmed.play(:add("nest", :over(span(6, 6)), ""), 40) == 5
+  expect farmed.ring == "stone"
+
+  var honest = Board("stone")
+  expect honest.play(after("cat", 5), 40) == 0
+  expect honest.play(over("nest", 4, 5), 40) == 2
+}
+
 test "padding costs what taking it out earns" {
   var board = Board("serpent")
   expect board.play(:add("cat", :after(7), "catxyz"), 40) == -3

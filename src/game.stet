@@ -37,7 +37,7 @@ pub type Game {
   claim @progress.limit >= 1 and @progress.round >= 1
   // Only the host's words are ever claimed.
   claim every word in @board.claimed { @setup.words.all.has(word) }
-  // Points can't be farmed: all together, they never come to more than the ring really saves.
+  // All together, the points never come to more than the ring really saves.
   claim @players.sum(player => player.score) <= @board.letters_saved()
   // A name stands for one seat.
   claim every i in 0..@players.size {
