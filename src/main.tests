@@ -540,3 +540,88 @@ test "when someone leaves between games, the next player still goes first" with 
     expect pass_a_game(names.filter(name => name != leaver)) == "cy"
   })
 }
+
+fn with_words(list: Str, scenario: fn()) {
+  scenarios.run(
+    main,
+    settings: ["--listen", "127.0.0.1:8090", "--words", "words.txt"],
+    files: [("words.txt", list.bytes)],
+    scenario,
+  )
+}
+
+// On the first game's ring, nest can be read across the join.
+const stone_words = "stone one nest cat next"
+
+// Types a line, and returns just what follows from it.
+fn reply_to(name: Str, line: Str) -> Text {
+  _ = receive(name)
+  send(name, "{line}\n")
+}
+
+fn would_score(name: Str, move: Str, score: Int) -> Bool {
+  reply_to(name, "try {move}").starts_with("That would score {score},")
+}
+
+test "breaking a word up and putting it back gains nothing" with scenarios {
+  with_words(stone_words, () => {
+    start_game(["ann"])
+    expect reply_to("ann", "add one after 5 x")
+      .starts_with("ann claims one, which was already there, and scores -1.\n")
+    expect would_score("ann", "add nest 6 -", 1)
+    news = reply_to("ann", "add nest 6 -")
+    expect news.starts_with("ann adds nest, which they broke up, and scores 1.\n")
+    expect news.contains("Ring: stone\n") and news.contains("Scores: ann 0\n")
+  })
+}
+
+test "nor does writing the word somewhere else, and tightening afterward" with scenarios {
+  with_words(stone_words, () => {
+    start_game(["ann"])
+    expect reply_to("ann", "add one after 5 x").contains("and scores -1.\n")
+    expect reply_to("ann", "add nest after 6")
+      .starts_with("ann adds nest, which they broke up, and scores -4.\n")
+    news = reply_to("ann", "tighten 1-5 7-10")
+    expect news.starts_with("ann tightens the serpent, and scores 5.\n")
+    expect news.contains("Ring: stone\n") and news.contains("Scores: ann 0\n")
+  })
+}
+
+test "a word that one player broke up is still new to everyone else" with scenarios {
+  with_words(stone_words, () => {
+    start_game(["ann", "bob"])
+    enter(["cy"])
+    expect reply_to("ann", "add cat after 5").starts_with("ann adds cat, and scores 0.\n")
+    expect would_score("ann", "add nest 4-5", -2)
+    for name in ["bob", "cy"] { expect would_score(name, "add nest 4-5", 2) }
+    news = reply_to("bob", "add nest 4-5")
+    expect news.starts_with("bob adds nest, and scores 2.\n")
+    expect news.contains("Ring: stonestcat\n")
+  })
+}
+
+test "a tightening can break a word up" with scenarios {
+  with_words(stone_words, () => {
+    start_game(["ann", "bob"])
+    news = reply_to("ann", "add one after 5 xt")
+    expect news.contains("and scores -2.\n") and news.contains("Ring: stonext\n")
+    expect reply_to("bob", "tighten 1-5").starts_with("bob tightens the serpent, and scores 2.\n")
+    expect would_score("bob", "add next 4-5", -2)
+    expect would_score("ann", "add next 4-5", 2)
+  })
+}
+
+test "a word stays broken up when its player disconnects, but not in the next game" with scenarios {
+  with_words(stone_words, () => {
+    start_game(["ann", "bob"])
+    _ = send("ann", "add cat after 5\n")
+    close("ann")
+    wait(1s)
+    enter(["ann"])
+    expect would_score("ann", "add nest 4-5", -2)
+
+    for name in ["bob", "ann", "bob"] { _ = send(name, "pass\n") }
+    expect reply_to("ann", "start").contains("Ring: one\n")
+    expect would_score("ann", "add nest 2-3", 2)
+  })
+}
