@@ -1,6 +1,9 @@
 // One game: whose turn it is, the shrinking limit, the scores and the ending.
+part farming
+
 import ./board { Board }
 import ./move { Move }
+import ./ring { rotated }
 import ./words { WordList, max_word_size }
 
 // Any word has to fit at the start, and the ring has to fit on a screen.
