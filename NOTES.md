@@ -3,12 +3,6 @@
 ## Open questions about the spec
 Each has the answer that the program gives today.
 
-- **May a player score for a word that was there, by breaking it up and putting it back?** Yes,
-  since only the ring just before a move counts. On `stone`, claiming `nest` scores 0. But
-  `add one after 5 x` (-1) and then `add nest 6 -` (5) gain 4, and the ring is `stone` again. An
-  opponent who moves in between can take the 5. The alternative is that a word which has ever been
-  there never earns its letters. That costs honest play: after `add cat after 5`, `add nest 4-5`
-  would score -2 in place of 2, for a word that's no longer on the ring.
 - **Whose is the seat of a player who has disconnected?** Whoever next gives that name, even an
   opponent. It isn't held against the room's 32, so a watcher can take the last place and shut the
   player out. The alternative is a code for coming back, and a place that's kept until the game ends.
@@ -30,8 +24,9 @@ Each has the answer that the program gives today.
    nothing, and it's still my turn.
 3. Rotating the ring never changes whether my move is legal, or what it scores.
 4. I score the letters that I saved. A word that was already there earns nothing for its overlap,
-   and padding the ring costs what taking the padding out saves. The first open question has a way
-   to farm points that this leaves open.
+   and padding the ring costs what taking the padding out saves. Nobody can farm points by loosening
+   the ring and tightening it again: while nobody else moves, moves of mine that bring the ring back
+   to what it was never gain me points in total.
 5. The allowed length shrinks each round, and no move takes the ring past it.
 6. Only the player whose turn it is can move, and only a word from the host's list can be claimed,
    once.
@@ -40,6 +35,12 @@ Each has the answer that the program gives today.
 ## Other rules that a player would notice
 - The first game's ring is the first word of the list, the second game's is the second, and so on.
   That word counts as claimed, and scores for nobody.
+- A player breaks up a word when it's readable just before their add or tightening, and not just
+  after it. A `try` or a refused move breaks up nothing, and a watcher has broken up nothing.
+- What a player has broken up lasts through a disconnection, until a new game. It changes only their
+  own scores, which may be less than nothing even in honest play, and never what's legal.
+- Adding such a word while it isn't on the ring is announced as `ann adds nest, which they broke up,
+  and scores 1.` `try` gives the score for whoever typed it.
 - After each move the ring is renumbered so that the opening word starts at 1. If that word is there
   more than once, a move may turn the ring to another copy, even if it changes no letters.
 - A tightened ring's two ends aren't overlapped so far that its longest word wouldn't fit.

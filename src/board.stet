@@ -1,6 +1,7 @@
 // The ring, the words that have been claimed on it, and the judging of a move.
 part rotation, untouched
 
+import ./history { History }
 import ./move { Move, Place, Span, inside, outside }
 import ./ring { can_read, chained, closed, is_readable, onward, reads_at, rotate, rotated }
 
@@ -46,8 +47,9 @@ pub fn Board.proposed(self, move: Move) -> List<u8> {
   move.apply(@ring, @longest_word())
 }
 
-// Says what the move would do, when the ring is allowed `limit` letters.
-pub fn Board.judge(self, move: Move, limit: Int) -> Verdict {
+// Says what the move would do, when the ring is allowed `limit` letters. The mover's `history` only
+// affects the score.
+pub fn Board.judge(self, move: Move, limit: Int, history: History = History()) -> Verdict {
   // A move is legal exactly when it keeps all of these rules.
   claim (result is :legal(_, _))
     == (move.is_on(@ring.size)
@@ -62,14 +64,17 @@ pub fn Board.judge(self, move: Move, limit: Int) -> Verdict {
         :tighten(_) => @proposed(move).size < @ring.size
       })
 
-  // A word that was already present adds nothing to the score. Any other adds its letters.
+  // A word that was already present, or that the mover has broken up, adds nothing to the score.
+  // Any other adds its letters.
   claim if result is :legal(next, score) {
     next == @proposed(move)
-      and if move is :add(word, _, _) and not is_readable(@ring, word.bytes) {
-        score == word.size + @ring.size - next.size
-      } else {
-        score == @ring.size - next.size
-      }
+      and if move is :add(word, _, _)
+          and not is_readable(@ring, word.bytes)
+          and not history.has_broken_up(word) {
+            score == word.size + @ring.size - next.size
+          } else {
+            score == @ring.size - next.size
+          }
   }
 
   // The words that would be lost are named, all of them and no others. Only a move that can't be
@@ -112,10 +117,8 @@ pub fn Board.judge(self, move: Move, limit: Int) -> Verdict {
     :add(word, _, _) => {
       if not can_read(next, word.bytes) { return :refused(:word_not_readable) }
       if next.size > limit and shortened_by <= 0 { return :refused(:too_long(next.size)) }
-      :legal(
-        next,
-        if can_read(@ring, word.bytes) { shortened_by } else { word.size + shortened_by },
-      )
+      was_there = can_read(@ring, word.bytes) or history.has_broken_up(word)
+      :legal(next, if was_there { shortened_by } else { word.size + shortened_by })
     }
     :tighten(_) => if shortened_by > 0 {
       :legal(next, shortened_by)
@@ -135,13 +138,14 @@ pub spec fn Board.follows(self, before: Board, move: Move, limit: Int) -> Bool {
 }
 
 // Makes a legal move, and returns its score.
-pub fn Board.play(edit self, move: Move, limit: Int) -> Int fails Refusal {
+pub fn Board.play(edit self, move: Move, limit: Int, history: History = History()) -> Int
+    fails Refusal {
   claim fails == ((old self).judge(move, limit) is :refused(_))
   claim if fails refusal { (old self).judge(move, limit) == :refused(refusal) }
   claim if fails { self == old self }
   claim if succeeds { @follows(old self, move, limit) }
   claim if succeeds {
-    (old self).judge(move, limit) is :legal(_, score) and result == score
+    (old self).judge(move, limit, history) is :legal(_, score) and result == score
   }
 
   // No word is ever unclaimed, or claimed twice.
@@ -156,7 +160,7 @@ pub fn Board.play(edit self, move: Move, limit: Int) -> Int fails Refusal {
   claim if succeeds { result <= @letters_saved() - (old self).letters_saved() }
   claim if succeeds { @ring.size <= limit or @ring.size < old @ring.size }
 
-  match @judge(move, limit) {
+  match @judge(move, limit, history) {
     :refused(refusal) => fail refusal
     :legal(next, score) => {
       claimed = if move is :add(word, _, _) { @claimed + [word] } else { @claimed }

@@ -34,16 +34,16 @@ test "a word that's present only across the join is present" {
   expect board.play(over("nest", 4, 2), 40) == 0
 }
 
-// NOTES.md asks the owner about this. The first game farms points, and the second is honest play.
-test "a word that was present and got broken up counts as new again" {
-  var farmed = Board("stone")
-  expect farmed.play(:add("one", :after(5), "x"), 40) == -1
-  expect farmed.play(:add("nest", :over(span(6, 6)), ""), 40) == 5
-  expect farmed.ring == "stone"
-
-  var honest = Board("stone")
-  expect honest.play(after("cat", 5), 40) == 0
-  expect honest.play(over("nest", 4, 5), 40) == 2
+test "a word that got broken up counts as new again, except to whoever broke it up" {
+  (breaking, cost, mending, own_score, others_score) = each(
+    (Move.add("one", :after(5), "x"), -1, Move.add("nest", :over(span(6, 6)), ""), 1, 5),
+    (after("cat", 5), 0, over("nest", 4, 5), -2, 2),
+  )
+  var board = Board("stone"), history = History()
+  expect board.play(breaking, 40) == cost
+  history.record(copy "stone".bytes, board.ring)
+  expect board.judge(mending, 40, history) is :legal(_, score) and score == own_score
+  expect board.play(mending, 40) == others_score
 }
 
 test "padding costs what taking it out earns" {

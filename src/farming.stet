@@ -16,7 +16,22 @@ pub fn round_trip_gains_nothing(edit game: Game, seat: Size, events: [Event]) {
   }
 
   name = game.players[seat].name
+  spec start = game.board.ring
+  spec start_score = game.players[seat].score
   for event in events {
+    invariant seat < game.players.size and game.players[seat].name == name
+
+    // Whatever could be read at the start still counts as already there for the player.
+    invariant every word: Text {
+      if is_readable(start, word.bytes) {
+        is_readable(game.board.ring, word.bytes) or game.players[seat].history.has_broken_up(word)
+      }
+    }
+
+    // So they've scored just what the ring shrank by, unless a claimed word now bars the way back.
+    invariant game.players[seat].score - start_score == start.size - game.board.ring.size
+      or any word in game.board.claimed { not is_readable(start, word.bytes) }
+
     {
       match event {
         :play(move) => _ = game.play(name, move)
@@ -24,5 +39,13 @@ pub fn round_trip_gains_nothing(edit game: Game, seat: Size, events: [Event]) {
         :set_away(anyone, is_away) => game.set_away(anyone, is_away)
       }
     } catch _ {}  // After a refusal, the game goes on.
+  }
+
+  prove every turn in 0..start.size {
+    every word in game.board.claimed {
+      is_readable(rotated(start, turn), word.bytes) == is_readable(start, word.bytes)
+    }
+  } by {
+    ring.rotation_keeps_words(start, turn, word.bytes)
   }
 }

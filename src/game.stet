@@ -2,8 +2,9 @@
 part farming
 
 import ./board { Board }
+import ./history { History }
 import ./move { Move }
-import ./ring { rotated }
+import ./ring { is_readable, rotated }
 import ./words { WordList, max_word_size }
 
 // Any word has to fit at the start, and the ring has to fit on a screen.
@@ -14,7 +15,7 @@ pub type Shrink = Int where 1 <= it <= 200
 pub data Setup { words: Frozen<WordList>, length: Length, shrink: Shrink }
 
 // The turns of a player who's away are skipped.
-pub data Player { name: Text, score: Int = 0, is_away: Bool = false }
+pub data Player { name: Text, score: Int = 0, is_away: Bool = false, history: History = History() }
 
 pub type Ending = too_long | no_room_left | nobody_moved | everyone_away
 
@@ -68,6 +69,8 @@ pub spec fn Game.names(self) -> [Text] { @players.map(player => player.name) }
 
 pub spec fn Game.scores(self) -> [Int] { @players.map(player => player.score) }
 
+pub spec fn Game.histories(self) -> [History] { @players.map(player => player.history) }
+
 pub fn are_distinct(names: [Text]) -> Bool {
   every i in 0..names.size {
     every j in 0..i { names[i] != names[j] }
@@ -80,6 +83,10 @@ pub fn Game.new(take setup: Setup, names: [Text], games_played: Size) -> Game {
   require names.size > 0, are_distinct(names)
   claim result.names() == names and identical(result.setup, setup)
   claim every player in result.players { player.score == 0 and not player.is_away }
+  claim every player in result.players {
+    every word: Text { not player.history.has_broken_up(word) }
+  }
+
   claim result.progress
     == Progress { round: 1, limit: setup.length, seat: 0, has_anyone_moved: false, ending: none }
 
@@ -93,6 +100,19 @@ pub fn Game.is_over(self) -> Bool { @progress.ending is not none }
 pub fn Game.current_player(self) -> read Player { @players[@progress.seat] }
 
 fn Game.seat_of(self, name: Str) -> Size? { @players.find_where(player => player.name == name) }
+
+// A watcher has broken up nothing.
+pub fn Game.history_of(self, name: Str) -> History {
+  claim every player in @players {
+    if player.name == name { result == player.history }
+  }
+
+  claim if not @names().has(name) {
+    every word: Text { not result.has_broken_up(word) }
+  }
+
+  if @seat_of(name) is some(seat) { @players[seat].history } else { History() }
+}
 
 fn Game.check_turn(self, name: Str) fails Refusal {
   if @is_over() { fail Refusal.game_over }
@@ -179,40 +199,60 @@ pub fn Game.play(edit self, name: Str, move: Move) -> Int fails Refusal {
   claim every word in old @board.claimed { @board.claimed.has(word) }
   claim if succeeds and move is :add(word, _, _) { @board.claimed.has(word) }
 
-  // The mover gets the judged score, and nobody else's changes.
+  // Only a word that's new to the mover earns anything beyond what the ring shrank by.
+  claim if succeeds and result != old @board.ring.size - @board.ring.size {
+    move is :add(word, _, _)
+      and not is_readable(old @board.ring, word.bytes)
+      and not (old self).current_player().history.has_broken_up(word)
+  }
+
+  // The mover gets the judged score, and has broken up what the move did. Nobody else changes.
   claim if succeeds {
-    (old @board).judge(move, old @progress.limit) is :legal(_, score)
+    mover = (old self).current_player()
+    history = @players[old @progress.seat].history
+    (old @board).judge(move, old @progress.limit, mover.history) is :legal(_, score)
       and result == score
+      and history.follows(mover.history, old @board.ring, @board.ring)
       and @players == (old @players).with_item_at(old @progress.seat, Player {
-        ..(old self).current_player(),
-        score: (old self).current_player().score + score,
+        ..mover,
+        score: mover.score + score,
+        history,
       })
   }
 
   @check_turn(name)
   if not @is_on_list(move) { fail Refusal.not_on_list }
-  score = @board.play(move, @progress.limit) catch refusal { fail Refusal.illegal(refusal) }
-  @players[@progress.seat].score += score
+  edit player = @players[@progress.seat]
+  before = @board.ring
+  score = @board.play(move, @progress.limit, player.history) catch refusal {
+    fail Refusal.illegal(refusal)
+  }
+
+  player.score += score
+  player.history.record(before, @board.ring)
   @progress.has_anyone_moved = true
   @progress.end_turn(@players, @board.ring.size, @setup.shrink)
   score
 }
 
-// Returns the board and the score that the move would give now, whoever's turn it is.
-pub fn Game.preview(self, move: Move) -> (Board, Int) fails Refusal {
+// Returns the board and the score that the move would give this person now, whoever's turn it is.
+pub fn Game.preview(self, name: Str, move: Move) -> (Board, Int) fails Refusal {
   claim match @move_refusal(move) {
     some(refusal) => fails given and given == refusal
     none => succeeds and result.0.follows(@board, move, @progress.limit)
   }
 
   claim if succeeds {
-    @board.judge(move, @progress.limit) is :legal(_, score) and result.1 == score
+    @board.judge(move, @progress.limit, @history_of(name)) is :legal(_, score) and result.1 == score
   }
 
   if @is_over() { fail Refusal.game_over }
   if not @is_on_list(move) { fail Refusal.not_on_list }
   var draft = @board
-  score = draft.play(move, @progress.limit) catch refusal { fail Refusal.illegal(refusal) }
+  score = draft.play(move, @progress.limit, @history_of(name)) catch refusal {
+    fail Refusal.illegal(refusal)
+  }
+
   (draft, score)
 }
 
@@ -228,9 +268,10 @@ pub fn Game.pass(edit self, name: Str) fails Refusal {
   @progress.end_turn(@players, @board.ring.size, @setup.shrink)
 }
 
-// Skips a player's turns, or stops skipping them. Their seat and score are kept.
+// Skips a player's turns, or stops skipping them. Their seat, score and history are kept.
 pub fn Game.set_away(edit self, name: Str, is_away: Bool) {
   claim @board == old @board and @scores() == (old self).scores()
+  claim @histories() == (old self).histories()
   claim every seat, player in @players {
     player.is_away == if player.name == name { is_away } else { (old @players)[seat].is_away }
   }

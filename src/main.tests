@@ -625,3 +625,24 @@ test "a word stays broken up when its player disconnects, but not in the next ga
     expect would_score("ann", "add nest 2-3", 2)
   })
 }
+
+test "trying a move, or being refused, breaks up nothing" with scenarios {
+  with_words(stone_words, () => {
+    start_game(["ann", "bob"])
+    expect would_score("ann", "add cat after 5", 0)
+    expect reply_to("ann", "add cat after 1") == "Refused: that would lose stone.\n"
+    _ = send("ann", "pass\n")
+    _ = send("bob", "add cat after 5\n")
+    expect reply_to("ann", "add nest 4-5").starts_with("ann adds nest, and scores 2.\n")
+  })
+}
+
+test "a broken-up word that's back on the ring is announced as already there" with scenarios {
+  with_words(stone_words, () => {
+    start_game(["ann"])
+    expect send("ann", "help\n").contains("Once a move of yours breaks up a word")
+    _ = send("ann", "add one after 5 x\ntighten 1-5\n")
+    expect reply_to("ann", "add nest")
+      .starts_with("ann claims nest, which was already there, and scores 0.\n")
+  })
+}

@@ -47,13 +47,14 @@ spec fn Room.is_in_order(self) -> Bool {
     and (@turn_deadline is not none) == (@is_playing() and @names.size > 1)
 }
 
-// The room has the same game as before, with the same ring, words and scores.
+// The room has the same game as before, with the same ring, words, scores and broken-up words.
 spec fn Room.has_same_standing(self, before: Room) -> Bool {
   match before.game {
     some(was) => @game is some(now)
       and now.board == was.board
       and now.names() == was.names()
       and now.scores() == was.scores()
+      and now.histories() == was.histories()
     none => @game is none
   }
 }
@@ -105,9 +106,13 @@ spec fn Room.may_go_first(self, name: Str) -> Bool {
 }
 
 // There's a new game, for everyone who's here in the order that they came, from its first player.
+// Nobody has broken anything up in it.
 spec fn Room.has_started_fairly(self, before: Room) -> Bool {
   @is_playing()
     and @game is some(now)
+    and (every history in now.histories() {
+      every word: Text { not history.has_broken_up(word) }
+    })
     and before.may_go_first(now.players[now.progress.seat].name)
     and any at in 0..@names.size { now.names() == @names[at..] + @names[..at] }
 }
@@ -205,9 +210,15 @@ pub fn Room.obey(edit self, edit tx: Tx, name: Str, command: Command) {
         @game is some(now)
           and now.board.follows(was.board, move, was.progress.limit)
           and now.has_ended_turn(Progress { ..was.progress, has_anyone_moved: true })
-          and was.board.judge(move, was.progress.limit) is :legal(_, score)
+          and was.board.judge(move, was.progress.limit, was.history_of(name)) is :legal(_, score)
           and every seat, player in now.players {
-            player.score == was.players[seat].score + if player.name == name { score } else { 0 }
+            earlier = was.players[seat]
+            if player.name == name {
+              player.score == earlier.score + score
+                and player.history.follows(earlier.history, was.board.ring, now.board.ring)
+            } else {
+              player.score == earlier.score and player.history == earlier.history
+            }
           }
       }
       :pass if is_own_turn => @has_same_standing(old self) and @has_ended_turn(old self)
@@ -281,13 +292,14 @@ fn Room.next_to_go_first(self) -> Size {
 fn Room.play(edit self, edit tx: Tx, name: Str, move: Move) {
   edit current = @game else fail NoGame {}
   before = current.board
+  history = current.history_of(name)
   score = current.play(name, move)
-  @announce(edit tx, view.move_made(name, move, before, score))
+  @announce(edit tx, view.move_made(name, move, before, history, score))
 }
 
 fn Room.preview(edit self, edit tx: Tx, name: Str, move: Move) {
   current = @game else fail NoGame {}
-  (board, score) = current.preview(move)
+  (board, score) = current.preview(name, move)
   @tell(edit tx, name, view.preview(board, score))
 }
 

@@ -25,7 +25,11 @@ const model_words: List<Text> = [
   "cabbac",
 ]
 
-type Model { ring: Text = "abca", claimed: List<Text> = ["abca"] }
+type Model {
+  ring: Text = "abca",
+  claimed: List<Text> = ["abca"],
+  broken_up: List<(Text, Text)> = [],  // who broke up which word
+}
 
 // A line to type, with the word that it claims and the ring that it should make.
 type Proposal { line: Text, word: Text?, ring: Text, is_short: Bool = true }
@@ -90,7 +94,7 @@ fn Model.draw_tighten(self, edit rng: random.Rng) -> Proposal {
   Proposal { line, word: none, ring: ring[..size] }
 }
 
-fn Model.judge(self, proposal: Proposal, limit: Int) -> Outcome {
+fn Model.judge(self, name: Str, proposal: Proposal, limit: Int) -> Outcome {
   if not proposal.is_short {
     return :refused("a move may replace up to 8 letters, and write up to 16.")
   }
@@ -119,7 +123,15 @@ fn Model.judge(self, proposal: Proposal, limit: Int) -> Outcome {
     return :refused("the ring would have {proposal.ring.size} letters, which is more than allowed.")
   }
 
-  :scores(if reads(@ring, word) { -growth } else { word.size - growth })
+  :scores(
+    if reads(@ring, word) or @broken_up.has((name, word)) { -growth } else { word.size - growth }
+  )
+}
+
+fn Model.deed(self, name: Str, proposal: Proposal) -> Text {
+  word = proposal.word else return "tightens the serpent"
+  if reads(@ring, word) { return "claims {word}, which was already there" }
+  if @broken_up.has((name, word)) { "adds {word}, which they broke up" } else { "adds {word}" }
 }
 
 // Returns what the member is sent for typing this line.
@@ -138,7 +150,7 @@ fn shown(reply: Str, label: Str) -> Text {
 test "players are told what a plain model of the ring would tell them" (seed: u32) {
   setup = Setup { words: Frozen.of(words.parse(model_words.join(" "))), length: 16, shrink: 1 }
   var room = Room(setup, 1m), tx = Tx.for_test(), rng = random.new(seed)
-  names = ["ann", "bob"]
+  names: List<Text> = ["ann", "bob"]
   for name in names { _ = room.enter(edit tx, name) }
   _ = room.reply_to("ann", "start")
   _ = room.take_outbox("bob")
@@ -152,19 +164,33 @@ test "players are told what a plain model of the ring would tell them" (seed: u3
       model.draw_add(edit rng)
     }
 
-    tried = room.reply_to(other, "try {proposal.line}")
+    tried = room.reply_to(mover, "try {proposal.line}")
+    other_tried = room.reply_to(other, "try {proposal.line}")
     reply = room.reply_to(mover, proposal.line)
     heard = room.take_outbox(other).text
 
-    match model.judge(proposal, 16 - turns / 2) {
-      :refused(reason) => expect reply == "Refused: {reason}\n" and tried == reply and heard == ""
+    limit = 16 - turns / 2
+    match model.judge(mover, proposal, limit) {
+      :refused(reason) => {
+        expect reply == "Refused: {reason}\n" and heard == ""
+        expect tried == reply and other_tried == reply
+      }
       :scores(score) => {
         ring = shown(reply, "Ring: ")
         expect ring.size == proposal.ring.size
           and reads(proposal.ring, ring)
           and ring.starts_with("abca")
         expect tried == "That would score {score}, and leave {ring.size} letters: {ring}\n"
-        expect shown(reply, "{mover} ").ends_with(", and scores {score}.") and heard == reply
+        expect model.judge(other, proposal, limit) is :scores(theirs)
+          and other_tried == "That would score {theirs}, and leave {ring.size} letters: {ring}\n"
+        expect shown(reply, "{mover} ") == "{model.deed(mover, proposal)}, and scores {score}."
+        expect heard == reply
+
+        for word in model_words {
+          if reads(model.ring, word) and not reads(ring, word) {
+            model.broken_up.push((mover, word))
+          }
+        }
 
         model.ring = ring
         if proposal.word is some(word) { model.claimed.push(word) }

@@ -44,15 +44,38 @@ pub proof fn rotation_changes_no_verdict(
   move: Move,
   turned_move: Move,
   limit: Int,
+  history: History,
 ) {
   require 0 <= turn < board.ring.size
   require turned.ring == rotated(board.ring, turn), turned.claimed == board.claimed
   require is_same_move(move, turned_move, board.ring.size, turn)
-  claim turned.judge(turned_move, limit) == board.judge(move, limit)
+  claim turned.judge(turned_move, limit, history) == board.judge(move, limit, history)
 
   if move.is_on(board.ring.size) {
     same_ring_results(board.ring, turned.ring, turn, move, turned_move, board.longest_word())
     if move is :add(word, _, _) { ring.rotation_keeps_words(board.ring, turn, word.bytes) }
+  }
+}
+
+// A move breaks up the same words, however the rings before and after it are turned.
+pub proof fn rotation_breaks_up_the_same_words(
+  history: History,
+  earlier: History,
+  before: [u8],
+  after: [u8],
+  turn: Int,
+  next_turn: Int,
+) {
+  require 0 <= turn <= before.size, 0 <= next_turn <= after.size
+  require history.follows(earlier, before, after)
+  claim history.follows(earlier, rotated(before, turn), rotated(after, next_turn))
+
+  prove every word: Text {
+    is_readable(rotated(before, turn), word.bytes) == is_readable(before, word.bytes)
+      and is_readable(rotated(after, next_turn), word.bytes) == is_readable(after, word.bytes)
+  } by {
+    ring.rotation_keeps_words(before, turn, word.bytes)
+    ring.rotation_keeps_words(after, next_turn, word.bytes)
   }
 }
 

@@ -1,6 +1,7 @@
 // Everything about a game that's put into words for the players.
 import ./board { Board }
 import ./game { Ending, Game }
+import ./history { History }
 import ./move { Move, max_replaced, max_written }
 import ./ring
 
@@ -12,7 +13,9 @@ pub const help: Str = """
   The serpent carries a ring of letters. Every claimed word has to stay readable
   clockwise, and may run on from the last letter to the first. You score the letters
   that you save. The allowed length shrinks each round, and if the serpent is still
-  too long when a round ends, the game is over. On your turn, with the ring serpent:
+  too long when a round ends, the game is over. Once a move of yours breaks up a word,
+  it counts as already there for you all game, so adding it scores only what the ring
+  shrinks by. On your turn, with the ring serpent:
     add trust 7        write a word over letter 7: serpentrust saves 1
     add toes 7-1       write it over letters 7 to 1: serpentoe saves 2
     add cat after 7    squeeze it in between two letters: serpentcat saves 0
@@ -115,10 +118,11 @@ table cause(ending: Ending) -> Str {
   :everyone_away => "all the players are away"
 }
 
-pub fn move_made(name: Str, move: Move, before: Board, score: Int) -> Text {
+pub fn move_made(name: Str, move: Move, before: Board, history: History, score: Int) -> Text {
   deed = match move {
     :add(word, _, _) if ring.can_read(before.ring, word.bytes) =>
       "claims {word}, which was already there"
+    :add(word, _, _) if history.has_broken_up(word) => "adds {word}, which they broke up"
     :add(word, _, _) => "adds {word}"
     :tighten(_) => "tightens the serpent"
   }
