@@ -646,3 +646,39 @@ test "a broken-up word that's back on the ring is announced as already there" wi
       .starts_with("ann claims nest, which was already there, and scores 0.\n")
   })
 }
+
+const room_is_full = "{greeting}The room is full. Goodbye.\n"
+
+fn watchers(count: Size) -> List<Text> { List.filled_by(count, i => "w{i}") }
+
+test "a player who drops out gets back in, however many have come to watch" with scenarios {
+  with_words(stone_words, () => {
+    start_game(["ann", "bob", "cy"])
+    expect reply_to("ann", "add next 4-5").starts_with("ann adds next, and scores 2.\n")
+    close("ann")
+    wait(1s)
+    for name in watchers(29) { enter([name]) }
+    expect send("late", "late\n") == room_is_full
+    expect send("ann", "ann\n").contains("Scores: ann 2, bob 0, cy 0\n")
+
+    // The place is only kept until the game ends.
+    close("ann")
+    wait(1s)
+    for name in ["bob", "cy", "bob"] { _ = send(name, "pass\n") }
+    expect reply_to("cy", "pass").contains("Game over")
+    expect send("late-again", "late\n").contains("Welcome, late.")
+  })
+}
+
+test "when watchers race a player who quit for the last places, the player gets in" with scenarios {
+  with_server(() => {
+    start_game(["ann", "bob"])
+    _ = send("ann", "quit\n")
+    for name in watchers(29) { enter([name]) }
+    names = ["cy", "dee", "eve", "ann"]
+    replies = simulate(only: [], () => tasks.map(names, name => send("new-{name}", "{name}\n")))
+    expect replies[3].contains("Welcome, ann.")
+    expect replies.count(reply => reply == room_is_full) == 2
+    expect reply_to("bob", "who").split(',').count() == 32
+  })
+}
