@@ -168,6 +168,11 @@ pub fn Room.enter(edit self, edit tx: Tx, name: Str) -> Entry {
   claim @has_same_standing(old self) and @has_same_turn(old self)
   claim if result == :entered { @has_marked(old self, name, false) }
 
+  // Whoever has come or gone, a player is never shut out of their own game.
+  claim if (old self).is_in_order() and (old self).is_playing() and old @game is some(was) {
+    if was.names().has(name) { result != :room_full and @names.has(name) }
+  }
+
   if @names.has(name) { return :name_taken }
   if @names.size >= max_members { return :room_full }
   @tell_everyone(edit tx, "{name} is here.")
