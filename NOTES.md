@@ -3,9 +3,6 @@
 ## Open questions about the spec
 Each has the answer that the program gives today.
 
-- **Whose is the seat of a player who has disconnected?** Whoever next gives that name, even an
-  opponent. It isn't held against the room's 32, so a watcher can take the last place and shut the
-  player out. The alternative is a code for coming back, and a place that's kept until the game ends.
 - **Who is the host?** Whoever starts the server. It has one room, with one game at a time.
 - **May a word go more than once round the ring?** No. It may cross the join, but it can't use a
   letter twice, so `onion` can't be read on the ring `oni`.
@@ -31,6 +28,7 @@ Each has the answer that the program gives today.
 6. Only the player whose turn it is can move, and only a word from the host's list can be claimed,
    once.
 7. A player who leaves, falls silent or stops reading can't hold up the rest of us.
+8. The room's limit of 32 never shuts a player out of their own game, and is never exceeded.
 
 ## Other rules that a player would notice
 - The first game's ring is the first word of the list, the second game's is the second, and so on.
@@ -48,7 +46,10 @@ Each has the answer that the program gives today.
   goes first. If the last game's first player has left, it's the next in that game who's still here.
   Someone who comes later watches. A tie is shared.
 - A player who disconnects is skipped, and keeps their seat and score for whoever next gives that
-  name. When every player is away, the game is over.
+  name, with no code or password. When every player is away, the game is over.
+- Until the game ends, the place of each player who has left, by `quit` too, counts among the room's
+  32. Only that player's name can take it. Anyone else who would need it is told that the room is
+  full.
 - A player who runs out of time is skipped until they type a command, which a mistyped line isn't.
   The clock doesn't run for someone who's alone in the room.
 - Case doesn't matter. A name is 1 to 16 letters or digits, and anything else closes the connection.

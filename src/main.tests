@@ -682,3 +682,17 @@ test "when watchers race a player who quit for the last places, the player gets 
     expect reply_to("bob", "who").split(',').count() == 32
   })
 }
+
+test "no place is kept for a watcher, or a second one for a player who ran out of time"
+    with scenarios {
+  with_server(() => {
+    start_game(["ann", "bob"])
+    wait(3m)
+    expect receive("bob").starts_with("ann ran out of time")
+    for name in watchers(30) { enter([name]) }
+    _ = send("w0", "quit\n")
+    enter(["cy"])
+    expect reply_to("bob", "board").ends_with("It's bob's turn.\n")
+    expect send("w0-again", "w0\n") == room_is_full
+  })
+}

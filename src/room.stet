@@ -1,4 +1,6 @@
 // The state that all connections share: who is here, what each has yet to be sent, and the game.
+part places
+
 import shared_state { SharedState, Table, Tx, Visitor }
 import tasks
 import ./command { Command }
@@ -34,8 +36,19 @@ pub type Room {
 
 spec fn Room.is_playing(self) -> Bool { @game is some(current) and current.progress.ending is none }
 
+// The players of any game that's under way, whether or not they're here.
+spec fn Room.seated(self) -> [Text] {
+  if @is_playing() and @game is some(current) { current.names() } else { [] }
+}
+
+// Everyone who's here has a place, and so does each player who has left.
+spec fn places_taken(here: [Text], seated: [Text]) -> Int {
+  here.size + seated.count(name => not here.has(name))
+}
+
 spec fn Room.is_in_order(self) -> Bool {
   @names.size <= 32
+    and places_taken(@names, @seated()) <= 32
     and (every i in 0..@names.size {
       every j in 0..i { @names[i] != @names[j] }
     })
@@ -163,7 +176,9 @@ fn Room.tell_everyone(edit self, edit tx: Tx, message: Str) {
 pub type Entry = entered | name_taken | room_full
 
 pub fn Room.enter(edit self, edit tx: Tx, name: Str) -> Entry {
-  claim (result == :entered) == (not (old @names).has(name) and old @names.size < 32)
+  claim (result == :entered)
+    == (not (old @names).has(name)
+      and ((old self).seated().has(name) or places_taken(old @names, (old self).seated()) < 32))
   claim @names == if result == :entered { old @names + [name] } else { old @names }
   claim @has_same_standing(old self) and @has_same_turn(old self)
   claim if result == :entered { @has_marked(old self, name, false) }
@@ -174,7 +189,8 @@ pub fn Room.enter(edit self, edit tx: Tx, name: Str) -> Entry {
   }
 
   if @names.has(name) { return :name_taken }
-  if @names.size >= max_members { return :room_full }
+  if not @has_place_for(name) { return :room_full }
+  proof entering_takes_one_place(@names, @seated(), name)
   @tell_everyone(edit tx, "{name} is here.")
   @names.push(name)
   @outboxes.put(name, Outbox {})
@@ -183,6 +199,19 @@ pub fn Room.enter(edit self, edit tx: Tx, name: Str) -> Entry {
   @update_clock()
   @show_board(edit tx, name)
   :entered
+}
+
+// Until a game ends, the place of each player who has left it is kept for them.
+fn Room.has_place_for(self, name: Str) -> Bool {
+  claim result == (@seated().has(name) or places_taken(@names, @seated()) < 32)
+
+  seated = if @game is some(current) and not current.is_over() {
+    current.players.map(player => player.name)
+  } else {
+    List<Text>()
+  }
+
+  seated.has(name) or @names.size + seated.count(other => not @names.has(other)) < max_members
 }
 
 pub fn Room.leave(edit self, edit tx: Tx, name: Str) {
@@ -195,6 +224,7 @@ pub fn Room.leave(edit self, edit tx: Tx, name: Str) {
     @has_same_turn(old self)
   }
 
+  proof leaving_takes_no_place(@names, @seated(), name)
   @names.retain(other => other != name)
   @outboxes.remove(name)
   @tell_everyone(edit tx, "{name} has left.")

@@ -1,0 +1,34 @@
+// The proof that coming and going never take more places than the room has. Nothing here runs.
+part of room
+
+spec fn has_no_repeats(names: [Text]) -> Bool {
+  every i in 0..names.size {
+    every j in 0..i { names[i] != names[j] }
+  }
+}
+
+// A player who comes back takes the place that was kept for them. Anyone else takes a new one.
+proof fn entering_takes_one_place(here: [Text], seated: [Text], name: Text) {
+  claim if has_no_repeats(seated) and not here.has(name) {
+    places_taken(here + [name], seated) == places_taken(here, seated) + Int(not seated.has(name))
+  }
+
+  if seated.size > 0 {
+    entering_takes_one_place(here, seated[..seated.size - 1], name)
+  }
+}
+
+proof fn leaving_takes_no_place(here: [Text], seated: [Text], name: Text) {
+  claim if has_no_repeats(seated) {
+    places_taken(here.filter(other => other != name), seated) <= places_taken(here, seated)
+  }
+
+  rest = here.filter(other => other != name)
+  if here.has(name) {
+    prove rest.size < here.size
+    entering_takes_one_place(rest, seated, name)
+    count_same(seated, other => not (rest + [name]).has(other), other => not here.has(other))
+  } else {
+    prove rest == here
+  }
+}
