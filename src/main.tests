@@ -696,3 +696,36 @@ test "no place is kept for a watcher, or a second one for a player who ran out o
     expect send("w0-again", "w0\n") == room_is_full
   })
 }
+
+// As in a dictionary, the opening word is one that's soon on the ring more than once.
+const banana_words = "a banana ban an"
+
+test "claiming a word that's already there leaves the numbers as they were" with scenarios {
+  with_words(banana_words, () => {
+    start_game(["ann"])
+    expect reply_to("ann", "add banana after 1")
+      .contains("Ring: abanana\nClaimed: a 1-1, banana 2-7\n")
+    for word in ["ban", "an"] {
+      expect reply_to("ann", "try add {word}")
+        == "That would score 0, and leave 7 letters: abanana\n"
+      news = reply_to("ann", "add {word}")
+      expect news.contains("and scores 0.\n") and news.contains("Ring: abanana\n")
+    }
+  })
+}
+
+test "an add that spares a longer opening word leaves that copy at 1" with scenarios {
+  with_words("an banana ban nab", () => {
+    start_game(["ann"])
+    expect reply_to("ann", "add banana after 2").contains("Ring: anbanana\n")
+    (move, ring) = each(
+      ("add ban", "anbanana"),
+      ("add ban after 1 -", "anbanana"),
+      ("add nab after 2", "annabbanana"),
+      ("add nab after 8", "anbanananab"),
+      ("add nab 7-8", "anbananab"),
+    )
+    expect reply_to("ann", "try {move}").ends_with(" letters: {ring}\n")
+    expect reply_to("ann", move).contains("Ring: {ring}\n")
+  })
+}
