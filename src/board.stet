@@ -134,7 +134,24 @@ pub spec fn Board.follows(self, before: Board, move: Move, limit: Int) -> Bool {
   before.judge(move, limit) is :legal(next, _)
     and (any turn in 0..next.size { @ring == rotated(next, turn) })
     and reads_at(@ring, @claimed[0].bytes, 0)
+    and @keeps_numbering(before, move)
     and @claimed == if move is :add(word, _, _) { before.claimed + [word] } else { before.claimed }
+}
+
+// An add that neither writes over nor splits the opening word at 1 leaves that copy at 1, so the
+// letters before its place keep their numbers. Writing nothing between two letters splits nothing.
+spec fn Board.keeps_numbering(self, before: Board, move: Move) -> Bool {
+  was = before.ring
+  opening = before.claimed[0]
+  if reads_at(was, opening.bytes, 0) and move.is_on(was.size) {
+    match move {
+      :add(_, :after(position), letters) if position >= opening.size or letters.size == 0 =>
+        @ring == was[..position] + letters.bytes + was[position..]
+      :add(_, :over(Span { first, last }), letters) if opening.size < first <= last =>
+        @ring == was[..first - 1] + letters.bytes + was[last..]
+      else => true
+    }
+  }
 }
 
 // Makes a legal move, and returns its score.

@@ -4,7 +4,7 @@ part farming
 import ./board { Board }
 import ./history { History }
 import ./move { Move }
-import ./ring { is_readable, rotated }
+import ./ring { is_readable, reads_at, rotated }
 import ./words { WordList, max_word_size }
 
 // Any word has to fit at the start, and the ring has to fit on a screen.
@@ -39,6 +39,8 @@ pub type Game {
   // The allowed length shrinks each round, and runs out, so every game has a last round.
   claim @progress.limit == @setup.length - (@progress.round - 1) * @setup.shrink
   claim @progress.limit >= 1 and @progress.round >= 1
+  // The opening word starts at 1.
+  claim reads_at(@board.ring, @board.claimed[0].bytes, 0)
   // Only the host's words are ever claimed.
   claim every word in @board.claimed { @setup.words.all.has(word) }
   // All together, the points never come to more than the ring really saves.
