@@ -39,8 +39,9 @@ Each has the answer that the program gives today.
   own scores, which may be less than nothing even in honest play, and never what's legal.
 - Adding such a word while it isn't on the ring is announced as `ann adds nest, which they broke up,
   and scores 1.` `try` gives the score for whoever typed it.
-- After each move the ring is renumbered so that the opening word starts at 1. If that word is there
-  more than once, a move may turn the ring to another copy, even if it changes no letters.
+- After each move the ring is renumbered so that the opening word starts at 1. An add that neither
+  writes over nor splits the copy at 1 leaves that copy at 1, in `try` too, and so does `add WORD`
+  with no place. After any other move, any copy may be at 1.
 - A tightened ring's two ends aren't overlapped so far that its longest word wouldn't fit.
 - Everyone in the room at `start` plays, in the order that they came, and each game the next of them
   goes first. If the last game's first player has left, it's the next in that game who's still here.

@@ -8,7 +8,7 @@ import ./ring { can_read, chained, closed, is_readable, onward, reads_at, rotate
 pub type Board { pub readonly ring: List<u8>, pub readonly claimed: List<Text> }
   // Every claimed word stays readable.
   claim every word in @claimed { is_readable(@ring, word.bytes) }
-  claim @claimed.size > 0
+  claim @claimed.size > 0 and @claimed[0].size > 0
 
 pub type Refusal =
   | no_such_position
@@ -181,20 +181,30 @@ pub fn Board.play(edit self, move: Move, limit: Int, history: History = History(
     :refused(refusal) => fail refusal
     :legal(next, score) => {
       claimed = if move is :add(word, _, _) { @claimed + [word] } else { @claimed }
-      self = headed(next, claimed)
+      self = headed(next, claimed, move.old_head(@ring.size))
       score
     }
   }
 }
 
-// Turns the ring so that it starts at the first word, which keeps the players' picture steady.
-fn headed(letters: [u8], take claimed: List<Text>) -> Board {
-  proved require claimed.size > 0, every word in claimed { is_readable(letters, word.bytes) }
+// Turns the ring so that it starts at the first word, which keeps the players' picture steady. If
+// that word is there more than once, a copy that starts at `old_head` is the one to keep.
+fn headed(letters: [u8], take claimed: List<Text>, old_head: Size? = none) -> Board {
+  proved require claimed.size > 0, claimed[0].size > 0
+  proved require every word in claimed { is_readable(letters, word.bytes) }
   claim result.claimed == claimed and result.ring.size == letters.size
   claim any turn in 0..letters.size { result.ring == rotated(letters, turn) }
   claim reads_at(result.ring, claimed[0].bytes, 0)
+  claim if old_head is some(at) and reads_at(letters, claimed[0].bytes, at) {
+    result.ring == rotated(letters, at)
+  }
 
-  head = ring.find(letters, claimed[0].bytes) else panic("a claimed word is readable")
+  head = if old_head is some(at) and ring.spells(letters, claimed[0].bytes, at) {
+    at
+  } else {
+    ring.find(letters, claimed[0].bytes) else panic("a claimed word is readable")
+  }
+
   turned = rotate(letters, head)
   prove every word in claimed { is_readable(turned, word.bytes) } by {
     ring.rotation_keeps_words(letters, head, word.bytes)

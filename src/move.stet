@@ -123,3 +123,16 @@ pub fn Move.apply(self, ring: [u8], longest_word: Size) -> List<u8> {
     :tighten(pieces) => weld(pieces.map(piece => piece.letters(ring)), longest_word)
   }
 }
+
+// Where the old ring's letter 1 is, counting from 0, in the ring that `apply` returns. It's none if
+// the move writes over that letter, or is a tightening.
+pub fn Move.old_head(self, ring_size: Size) -> Size? {
+  require @is_on(ring_size)
+
+  match self {
+    :add(_, :after(position), letters) => letters.size + ring_size - position
+    :add(_, :over(span), letters) if 1 < span.first <= span.last =>
+      letters.size + ring_size - span.last
+    else => none
+  }
+}

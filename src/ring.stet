@@ -17,7 +17,7 @@ pub spec fn is_readable(ring: [u8], word: [u8]) -> Bool {
   any start in 0..ring.size { reads_at(ring, word, start) }
 }
 
-fn spells(ring: [u8], word: [u8], start: Size) -> Bool {
+pub fn spells(ring: [u8], word: [u8], start: Size) -> Bool {
   require start < ring.size
   claim result == reads_at(ring, word, start)
 

@@ -31,8 +31,9 @@ type Model {
   broken_up: List<(Text, Text)> = [],  // who broke up which word
 }
 
-// A line to type, with the word that it claims and the ring that it should make.
-type Proposal { line: Text, word: Text?, ring: Text, is_short: Bool = true }
+// A line to type, with the word that it claims and the ring that it should make. That may be
+// shown turned, unless the move spares the opening word at 1.
+type Proposal { line: Text, word: Text?, ring: Text, is_short: Bool = true, numbered: Text? = none }
 
 type Outcome = scores(Int) | refused(Text)
 
@@ -52,7 +53,9 @@ fn Model.from_after(self, position: Int) -> Text { @stretch(position % @ring.siz
 
 fn Model.draw_add(self, edit rng: random.Rng) -> Proposal {
   word = model_words[rng.below(model_words.size)]
-  if rng.below(8) == 0 { return Proposal { line: "add {word}", word, ring: @ring } }
+  if rng.below(8) == 0 {
+    return Proposal { line: "add {word}", word, ring: @ring, numbered: @ring }
+  }
 
   other = model_words[rng.below(model_words.size)]
   (suffix, written): (Text, Text) = match rng.below(6) {
@@ -67,6 +70,11 @@ fn Model.draw_add(self, edit rng: random.Rng) -> Proposal {
       line: "add {word} after {first}{suffix}",
       word,
       ring: written + @from_after(first),
+      numbered: if first >= @claimed[0].size or written == "" {
+        @ring[..first] + written + @ring[first..]
+      } else {
+        none
+      },
     }
   }
 
@@ -74,7 +82,13 @@ fn Model.draw_add(self, edit rng: random.Rng) -> Proposal {
   span = if first == last { "{first}" } else { "{first}-{last}" }
   replaced = @stretch(first, last).size
   ring = written + @from_after(last)[..@ring.size - replaced]
-  Proposal { line: "add {word} {span}{suffix}", word, ring, is_short: replaced <= 8 }
+  numbered: Text? = if @claimed[0].size < first <= last {
+    @ring[..first - 1] + written + @ring[last..]
+  } else {
+    none
+  }
+
+  Proposal { line: "add {word} {span}{suffix}", word, ring, is_short: replaced <= 8, numbered }
 }
 
 fn Model.draw_tighten(self, edit rng: random.Rng) -> Proposal {
@@ -180,6 +194,7 @@ test "players are told what a plain model of the ring would tell them" (seed: u3
         expect ring.size == proposal.ring.size
           and reads(proposal.ring, ring)
           and ring.starts_with("abca")
+        if proposal.numbered is some(numbered) { expect ring == numbered }
         expect tried == "That would score {score}, and leave {ring.size} letters: {ring}\n"
         expect model.judge(other, proposal, limit) is :scores(theirs)
           and other_tried == "That would score {theirs}, and leave {ring.size} letters: {ring}\n"
