@@ -1,19 +1,7 @@
 # Notes
 
 ## Open questions about the spec
-Each has the answer that the program gives today.
-
-- **Who is the host?** Whoever starts the server. It has one room, with one game at a time.
-- **May a word go more than once round the ring?** No. It may cross the join, but it can't use a
-  letter twice, so `onion` can't be read on the ring `oni`.
-- **How short is a short stretch?** A move replaces at most 8 letters, and writes at most 16.
-- **What if the allowed length shrinks below the ring's?** Nothing is cut off. Until the ring fits,
-  every move has to shorten it, and if it's still too long when that round ends, the game is over.
-- **What does a wasteful move score?** Less than nothing. Otherwise a player could pad the ring for
-  free, and be paid for taking the padding out. A player can still pad it at their own cost, for a
-  friend to score.
-- **What if a player's own earlier move made a word appear?** It still counts as already present.
-  Only the move that claims a word can score for its overlap.
+None.
 
 ## Rules that must always hold
 1. Every claimed word stays readable clockwise, even one that crosses the join.
@@ -31,8 +19,17 @@ Each has the answer that the program gives today.
 8. The room's limit of 32 never shuts a player out of their own game, and is never exceeded.
 
 ## Other rules that a player would notice
+- The host is whoever starts the server. It has one room, with one game at a time.
 - The first game's ring is the first word of the list, the second game's is the second, and so on.
   That word counts as claimed, and scores for nobody.
+- A word may cross the join, but it can't use a letter twice, so `onion` can't be read on `oni`.
+- A short stretch means that a move replaces at most 8 letters, and writes at most 16.
+- If the allowed length shrinks below the ring's, nothing is cut off. Until the ring fits, every
+  move has to shorten it, and if it's still too long when that round ends, the game is over.
+- A wasteful move scores less than nothing. A player may pad the ring at their own cost, for a
+  friend to score.
+- A word that a player's own earlier move made appear still counts as already there. Only the move
+  that claims a word can score for its overlap.
 - A player breaks up a word when it's readable just before their add or tightening, and not just
   after it. A `try` or a refused move breaks up nothing, and a watcher has broken up nothing.
 - What a player has broken up lasts through a disconnection, until a new game. It changes only their
