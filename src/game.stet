@@ -316,6 +316,9 @@ fn Progress.ending_after_round(self, ring_size: Size, shrink: Shrink) -> Ending?
 }
 
 fn next_present(players: [Player], from: Size) -> Size? {
+  claim if result is some(seat) { from <= seat < players.size and not players[seat].is_away }
+  claim every seat in from..(result else players.size) { players[seat].is_away }
+
   for seat in from..players.size {
     if not players[seat].is_away { return seat }
   }
