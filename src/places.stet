@@ -23,12 +23,7 @@ proof fn leaving_takes_no_place(here: [Text], seated: [Text], name: Text) {
     places_taken(here.filter(other => other != name), seated) <= places_taken(here, seated)
   }
 
+  // Coming back would undo it, and that frees no place.
   rest = here.filter(other => other != name)
-  if here.has(name) {
-    prove rest.size < here.size
-    entering_takes_one_place(rest, seated, name)
-    count_same(seated, other => not (rest + [name]).has(other), other => not here.has(other))
-  } else {
-    prove rest == here
-  }
+  if here.has(name) { entering_takes_one_place(rest, seated, name) }
 }

@@ -74,6 +74,7 @@ pub proof fn rotation_breaks_up_the_same_words(
     is_readable(rotated(before, turn), word.bytes) == is_readable(before, word.bytes)
       and is_readable(rotated(after, next_turn), word.bytes) == is_readable(after, word.bytes)
   } by {
+    // Each of the two rings has the same words, wherever its join is.
     ring.rotation_keeps_words(before, turn, word.bytes)
     ring.rotation_keeps_words(after, next_turn, word.bytes)
   }
