@@ -17,6 +17,10 @@ None.
    once.
 7. A player who leaves, falls silent or stops reading can't hold up the rest of us.
 8. The room's limit of 32 never shuts a player out of their own game, and is never exceeded.
+9. A computer player gets no favours. Each of its moves is one that I could have typed in its seat,
+   for the same score, and it only moves in its own turn.
+10. A computer player never overlooks a plain move within its level that would score more.
+11. Computer players never hold people up, or keep a game going without them.
 
 ## Other rules that a player would notice
 - The host is whoever starts the server. It has one room, with one game at a time.
@@ -44,16 +48,30 @@ None.
   goes first. If the last game's first player has left, it's the next in that game who's still here.
   Someone who comes later watches. A tie is shared.
 - A player who disconnects is skipped, and keeps their seat and score for whoever next gives that
-  name, with no code or password. When every player is away, the game is over.
+  name, with no code or password.
+- Once every person who's playing is away, the game is over, even in a computer player's turn, and
+  whoever is watching. A move that it was working out is never made.
 - Until the game ends, the place of each player who has left, by `quit` too, counts among the room's
   32. Only that player's name can take it. Anyone else who would need it is told that the room is
   full.
 - A player who runs out of time is skipped until they type a command, which a mistyped line isn't.
-  The clock doesn't run for someone who's alone in the room.
+  The clock doesn't run for someone who's the only person in the room.
 - Case doesn't matter. A name is 1 to 16 letters or digits, and anything else closes the connection.
   After the name, a mistyped command is only explained.
-- The room holds 32 people. A connection is closed after a line of over 1,024 bytes, or after falling
-  256 KB or a minute behind in reading.
+- The room holds 32, counting computer players. A connection is closed after a line of over 1,024
+  bytes, or after falling 256 KB or a minute behind in reading.
 - A client may be silent for a minute until it has a name. After that it may be silent for two
   hours, or for as long as 32 turns can take if that's longer, even halfway through a line.
 - `words` shows the first 200 matches in the host's list, sorted.
+- `invite` is refused if a game is under way, the name is taken, the room has 4 computer players or
+  the room is full, in that order. `dismiss` is refused if a game is under way, and then if no
+  computer player has the name. A bad name or level is only explained, for either command.
+- Computer players are seated like anyone else, and take their share of first turns. They stay from
+  game to game, and all go when the last person leaves. A name is free again once its owner has gone.
+- Of a computer player's best moves, it makes the one that leaves the shorter ring, and then the one
+  whose word is earlier in the host's list, with a tightening after every word.
+- Everyone sees its move just before the usual announcement, numbered on the ring before the move,
+  as in `rex plays: add next 4-5`. A single letter is written `5-5`. A pass has no such line.
+- A computer player's turn takes under 5 seconds, even with 300,000 words and 200 letters, and
+  commands are answered meanwhile. It isn't timed, it's never away, and the next person's turn gets
+  its full time. If a fault stops its search, that's logged, and it passes.
