@@ -14,8 +14,16 @@ pub type Shrink = Int where 1 <= it <= 200
 // What the host chose.
 pub data Setup { words: Frozen<WordList>, length: Length, shrink: Shrink }
 
-// The turns of a player who's away are skipped.
-pub data Player { name: Text, score: Int = 0, is_away: Bool = false, history: History = History() }
+// How strongly the computer plays.
+pub type Level = easy | medium | hard
+
+pub data Player {
+  name: Text,
+  level: Level? = none,  // none for a person
+  score: Int = 0,
+  is_away: Bool = false,  // if so, their turns are skipped
+  history: History = History(),
+}
 
 pub type Ending = too_long | no_room_left | nobody_moved | everyone_away
 
@@ -36,6 +44,9 @@ pub type Game {
   claim @progress.seat < @players.size
   // The game never waits for someone who's away.
   claim @progress.ending is not none or not @players[@progress.seat].is_away
+  // Computer players are never away, and never keep a game going without people.
+  claim every player in @players { player.level is none or not player.is_away }
+  claim @progress.ending is not none or not @is_deserted()
   // The allowed length shrinks each round, and runs out, so every game has a last round.
   claim @progress.limit == @setup.length - (@progress.round - 1) * @setup.shrink
   claim @progress.limit >= 1 and @progress.round >= 1
@@ -51,7 +62,9 @@ pub type Game {
   }
   // Nobody changes seats, and the host's choices stand.
   claim every method {
-    @names() == (old self).names() and identical(@setup, old @setup)
+    @names() == (old self).names()
+      and @levels() == (old self).levels()
+      and identical(@setup, old @setup)
   }
   // The turn never goes back within a round, and the allowed length is the same all through one.
   claim every method {
@@ -69,9 +82,16 @@ pub type Game {
 
 pub spec fn Game.names(self) -> [Text] { @players.map(player => player.name) }
 
+pub spec fn Game.levels(self) -> [Level?] { @players.map(player => player.level) }
+
 pub spec fn Game.scores(self) -> [Int] { @players.map(player => player.score) }
 
 pub spec fn Game.histories(self) -> [History] { @players.map(player => player.history) }
+
+// Every person who's playing is away.
+pub spec fn Game.is_deserted(self) -> Bool {
+  every player in @players { player.level is not none or player.is_away }
+}
 
 pub fn are_distinct(names: [Text]) -> Bool {
   every i in 0..names.size {
@@ -81,8 +101,15 @@ pub fn are_distinct(names: [Text]) -> Bool {
 
 pub type Refusal = game_over | not_playing | not_your_turn | not_on_list | illegal(board.Refusal)
 
-pub fn Game.new(take setup: Setup, names: [Text], games_played: Size) -> Game {
-  require names.size > 0, are_distinct(names)
+// Those of `names` that are in `computers` are played by the computer.
+pub fn Game.new(
+  take setup: Setup,
+  names: [Text],
+  games_played: Size,
+  computers: Map<Text, Level> = Map(),
+) -> Game {
+  require names.any(name => not computers.has(name)), are_distinct(names)
+  claim every player in result.players { player.level == computers.get(player.name) }
   claim result.names() == names and identical(result.setup, setup)
   claim every player in result.players { player.score == 0 and not player.is_away }
   claim every player in result.players {
@@ -94,7 +121,8 @@ pub fn Game.new(take setup: Setup, names: [Text], games_played: Size) -> Game {
 
   opening = Board(setup.words.opening(games_played))
   progress = Progress { limit: setup.length }
-  Game { setup, board: opening, players: names.map(name => Player { name }), progress }
+  players = names.map(name => Player { name, level: computers.get(name) })
+  Game { setup, board: opening, players, progress }
 }
 
 pub fn Game.is_over(self) -> Bool { @progress.ending is not none }
@@ -145,6 +173,10 @@ pub spec fn Game.move_refusal(self, move: Move) -> Refusal? {
 
 // The turn that stood at `before` has ended, and the game has gone on from there as it should.
 pub spec fn Game.has_ended_turn(self, before: Progress) -> Bool {
+  if @is_deserted() {
+    return @progress == Progress { ..before, ending: :everyone_away }
+  }
+
   // The next player who's here has the turn, in the same round and under the same limit.
   if any seat in before.seat + 1..@players.size { not @players[seat].is_away } {
     return @is_first_present(before.seat + 1)
@@ -152,10 +184,6 @@ pub spec fn Game.has_ended_turn(self, before: Progress) -> Bool {
   }
 
   // Otherwise the round is over, and the game may be too.
-  if every player in @players { player.is_away } {
-    return @progress == Progress { ..before, ending: :everyone_away }
-  }
-
   if @board.ring.size > before.limit {
     return @progress == Progress { ..before, ending: :too_long }
   }
@@ -270,42 +298,53 @@ pub fn Game.pass(edit self, name: Str) fails Refusal {
   @progress.end_turn(@players, @board.ring.size, @setup.shrink)
 }
 
-// Skips a player's turns, or stops skipping them. Their seat, score and history are kept.
+// Skips a person's turns, or stops skipping them. Their seat, score and history are kept.
 pub fn Game.set_away(edit self, name: Str, is_away: Bool) {
   claim @board == old @board and @scores() == (old self).scores()
   claim @histories() == (old self).histories()
   claim every seat, player in @players {
-    player.is_away == if player.name == name { is_away } else { (old @players)[seat].is_away }
+    is_named = player.name == name and player.level is none
+    player.is_away == if is_named { is_away } else { (old @players)[seat].is_away }
   }
 
-  // Going away in your own turn is a pass. Nothing else moves the turn, or takes anyone's.
-  claim if is_away and (old self).turn_refusal(name) is none {
+  // Going away in your own turn is a pass, and the last person to go ends the game. Nothing else
+  // moves the turn, or takes anyone's.
+  claim if old @progress.ending is none
+      and (@is_deserted() or @players[old @progress.seat].is_away) {
     @has_ended_turn(old @progress)
   } else {
     @progress == old @progress
   }
 
   seat = @seat_of(name) else return
+  if @players[seat].level is not none { return }
   @players[seat].is_away = is_away
-  if is_away and seat == @progress.seat and @progress.ending is none {
+  if is_away and @progress.ending is none and (seat == @progress.seat or not has_person(@players)) {
     @progress.end_turn(@players, @board.ring.size, @setup.shrink)
   }
 }
 
 fn Progress.end_turn(edit self, players: [Player], ring_size: Size, shrink: Shrink) {
+  if not has_person(players) {
+    @ending = :everyone_away
+    return
+  }
+
   if next_present(players, @seat + 1) is some(seat) {
     @seat = seat
     return
   }
 
   @ending = @ending_after_round(ring_size, shrink)
-  match next_present(players, 0) {
-    none => @ending = :everyone_away
-    some(seat) if @ending is none => {
-      self = Progress { round: @round + 1, limit: @limit - shrink, seat }
-    }
-    some(_) => {}
+  if @ending is none {
+    seat = next_present(players, 0) else panic("a person is here")
+    self = Progress { round: @round + 1, limit: @limit - shrink, seat }
   }
+}
+
+// Whether any of these players is a person who isn't away.
+fn has_person(players: [Player]) -> Bool {
+  players.any(player => player.level is none and not player.is_away)
 }
 
 fn Progress.ending_after_round(self, ring_size: Size, shrink: Shrink) -> Ending? {

@@ -87,3 +87,23 @@ test "a player who's away is skipped, and coming back earns no extra turn" {
   for name in ["bob", "ann"] { game.set_away(name, true) }
   expect game.progress.ending == :everyone_away
 }
+
+fn game_with_rex(names: [Text]) -> Game {
+  Game(new_game(20, 3).setup, names, 0, Map.of_pairs([("rex", Level.hard)]))
+}
+
+test "the game is over once its last person is away, whoever's turn it is" {
+  var game =
+    game_with_rex(each(["ann", "bob", "rex"], ["ann", "rex", "bob"], ["rex", "ann", "bob"]))
+  game.set_away("ann", true)
+  expect not game.is_over()
+  game.set_away("bob", true)
+  expect game.progress.ending == :everyone_away
+  expect game.play("rex", after("cat", 7)) fails :game_over
+}
+
+test "a computer player is never away" {
+  var game = game_with_rex(["rex", "ann"])
+  game.set_away("rex", true)
+  expect game.current_player().name == "rex" and not game.current_player().is_away
+}
