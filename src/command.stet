@@ -1,4 +1,5 @@
 // Reads the lines that players type. Nothing that fails to parse is ever shown to anyone.
+import ./game { Level }
 import ./move { Move, Span }
 import ./words { is_letters }
 
@@ -11,6 +12,8 @@ pub type Command =
   | pass
   | board
   | words(containing: Text)
+  | invite(name: Text, level: Level)
+  | dismiss(name: Text)
   | who
   | help
   | quit
@@ -19,6 +22,8 @@ pub table Misread | advice: Str {
   unknown         | "That isn't a command. Type help."
   bad_add         | "Write it like: add trust 7, add toes 7-1, add cat after 7, or add pen."
   bad_tighten     | "Write it like: tighten 1-7 11-15 8-10."
+  bad_invite      | "Write it like: invite rex, or invite rex hard. A name is 1 to 16 letters or digits, and a level is easy, medium or hard."
+  bad_dismiss     | "Write it like: dismiss rex. A name is 1 to 16 letters or digits."
 }
 
 // Everyone sees a name, so it mustn't be able to pass for a message or hold a control character.
@@ -38,11 +43,22 @@ pub fn parse(line: [u8]) -> Command fails Misread {
     ["board"] => :board
     ["words"] => :words("")
     ["words", letters] if is_letters(letters) => :words(letters)
+    ["invite", ..] => parse_invite(parts[1..]) else fail Misread.bad_invite
+    ["dismiss", name] => :dismiss(parse_name(name) else fail Misread.bad_dismiss)
+    ["dismiss", ..] => fail Misread.bad_dismiss
     ["who"] => :who
     ["help"] => :help
     ["quit"] => :quit
     ["try", ..] => :preview(parse_move(parts[1..]))
     else => :play(parse_move(parts))
+  }
+}
+
+fn parse_invite(parts: [Str]) -> Command? {
+  match parts {
+    [name] => :invite(try parse_name(name), :medium)
+    [name, level] => :invite(try parse_name(name), try Level.from_name(level))
+    else => none
   }
 }
 

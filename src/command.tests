@@ -28,6 +28,17 @@ test "a misspelled move is explained" {
   expect parse("tighten {rest}") fails :bad_tighten
 }
 
+expect parse("invite Rex") == :invite("rex", :medium)
+expect parse("invite r2 EASY") == :invite("r2", :easy)
+expect parse("invite hard hard") == :invite("hard", :hard)
+expect parse("dismiss REX") == :dismiss("rex")
+
+test "a bad name or level is explained" {
+  rest = each("", "r.x", "é", "abcdefghijklmnopq", "max expert", "max hard now")
+  expect parse("invite {rest}") fails :bad_invite
+  expect parse("dismiss {rest}") fails :bad_dismiss
+}
+
 expect parse("pass it") fails :unknown
 expect parse([0xff, 0]) fails :unknown
 

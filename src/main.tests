@@ -729,3 +729,90 @@ test "an add that spares a longer opening word leaves that copy at 1" with scena
     expect reply_to("ann", move).contains("Ring: {ring}\n")
   })
 }
+
+test "computer players are invited and dismissed between games" with scenarios {
+  with_words(stone_words, () => {
+    enter(["ann"])
+    expect reply_to("ann", "invite rex") == "rex is here, played by the computer (medium).\n"
+    expect reply_to("ann", "who") == "Here: ann, rex (computer)\n"
+    for name in ["ann", "REX"] {
+      expect reply_to("ann", "invite {name}") == "Refused: that name is taken.\n"
+    }
+
+    expect send("bob", "rex\n") == "{greeting}That name is taken. Try another.\n"
+    expect reply_to("ann", "invite max expert").starts_with("Write it like: invite rex")
+    expect reply_to("ann", "who") == "Here: ann, rex (computer)\n"
+    for name in ["ann", "max"] {
+      expect reply_to("ann", "dismiss {name}") == "Refused: no computer player has that name.\n"
+    }
+
+    enter(["bob"])
+    for level in ["easy", "medium", "hard"] {
+      news = reply_to("ann", "invite {level}1 {level}")
+      expect news == "{level}1 is here, played by the computer ({level}).\n"
+      expect receive("bob") == news
+    }
+
+    expect reply_to("ann", "invite max") == "Refused: the room has 4 computer players already.\n"
+    expect reply_to("ann", "invite bob") == "Refused: that name is taken.\n"
+    expect reply_to("bob", "dismiss easy1") == "easy1 has left.\n"
+    expect receive("ann") == "easy1 has left.\n"
+    enter(["easy1"])
+    expect reply_to("ann", "who")
+      == "Here: ann, rex (computer), bob, medium1 (computer), hard1 (computer), easy1\n"
+
+    expect reply_to("ann", "start")
+      .contains("Scores: ann 0, rex 0, bob 0, medium1 0, hard1 0, easy1 0\n")
+    for line in ["dismiss rex", "dismiss ann", "invite max", "invite ann"] {
+      expect reply_to("ann", line) == "Refused: a game is under way.\n"
+    }
+  })
+}
+
+test "computer players count among the 32" with scenarios {
+  with_server(() => {
+    for name in watchers(29) { enter([name]) }
+    _ = send("w0", "invite c1\ninvite c2\ninvite c3\n")
+    expect reply_to("w0", "invite c4") == "Refused: the room is full.\n"
+    expect send("late", "late\n") == room_is_full
+    _ = send("w1", "quit\n")
+    expect reply_to("w0", "invite c4").starts_with("c4 is here")
+    expect reply_to("w0", "invite c5") == "Refused: the room has 4 computer players already.\n"
+  })
+}
+
+test "when two invitations and a newcomer race for one name, one of them gets it" with scenarios {
+  with_server(() => {
+    enter(["ann", "bob"])
+    lines = [("ann", "invite rex\n"), ("bob", "invite rex hard\n"), ("rex", "rex\n")]
+    replies = simulate(only: [], () => tasks.map(lines, ((name, line)) => send(name, line)))
+    expect replies.count(reply => reply.contains("name is taken")) == 2
+    expect reply_to("ann", "who").count("rex") == 1
+  })
+}
+
+test "computer players go when the last person does" with scenarios {
+  with_words(stone_words, () => {
+    enter(["ann", "bob"])
+    _ = send("ann", "invite rex\nquit\n")
+    expect reply_to("bob", "who") == "Here: bob, rex (computer)\n"
+    _ = send("bob", "quit\n")
+    enter(["rex"])
+    expect reply_to("rex", "who") == "Here: rex\n"
+  })
+}
+
+test "a computer player isn't kept waiting, and doesn't play on for a watcher" with scenarios {
+  with_turn_time(1s, () => {
+    enter(["ann"])
+    _ = send("ann", "invite rex hard\nstart\n")
+    wait(3s)
+    expect reply_to("ann", "board").ends_with("It's ann's turn.\n")
+    _ = send("bob", "bob\n")
+    wait(3s)
+    news = receive("ann")
+    expect news.starts_with("bob is here.\nann ran out of time")
+    expect news.contains("Scores: ann 0 (away), rex 0\nGame over: all the players are away.")
+    expect not news.contains("rex plays") and not news.contains("rex passes")
+  })
+}

@@ -4,11 +4,12 @@ part places
 import shared_state { SharedState, Table, Tx, Visitor }
 import tasks
 import ./command { Command }
-import ./game { Game, Progress, Setup }
+import ./game { Game, Level, Progress, Setup }
 import ./move { Move }
 import ./view
 
 pub const max_members = 32
+const max_computers = 4
 const max_outbox_size = 256 << 10  // A member who falls further behind than this is disconnected.
 const clock_tick = 1s
 const output_added = tasks.Notify.new()
@@ -23,9 +24,10 @@ pub type TurnTime = Duration where it >= 1s
 pub type Room {
   setup: Setup,
   turn_time: TurnTime,
-  names: List<Text> = [],  // in the order that they came
-  outboxes: Table<Text, Outbox> = Table(),
-  game: Game? = none,  // the latest, which may be over
+  names: List<Text> = [],                   // in the order that they came
+  computers: Map<Text, Level> = Map(),      // those of `names` that the computer plays
+  outboxes: Table<Text, Outbox> = Table(),  // for the people
+  game: Game? = none,                       // the latest, which may be over
   games_started: Size = 0,
   turn_deadline: MonotonicTime? = none,
 }
@@ -170,8 +172,10 @@ pub fn Room.tell(edit self, edit tx: Tx, name: Str, message: Str) {
 fn Room.tell_everyone(edit self, edit tx: Tx, message: Str) {
   claim identical(self, Room { ..old self, outboxes: @outboxes })
 
-  for name in copy @names { @tell(edit tx, name, message) }
+  for name in @people() { @tell(edit tx, name, message) }
 }
+
+fn Room.people(self) -> List<Text> { @names.filter(name => not @computers.has(name)) }
 
 pub type Entry = entered | name_taken | room_full
 
@@ -215,6 +219,7 @@ fn Room.has_place_for(self, name: Str) -> Bool {
 }
 
 pub fn Room.leave(edit self, edit tx: Tx, name: Str) {
+  require not @computers.has(name)
   claim not @names.has(name) and @has_same_standing(old self)
   claim @names == (old @names).filter(other => other != name)
   claim @has_marked(old self, name, true)
@@ -229,11 +234,16 @@ pub fn Room.leave(edit self, edit tx: Tx, name: Str) {
   @outboxes.remove(name)
   @tell_everyone(edit tx, "{name} has left.")
   @set_away(edit tx, name, true)
+  if @people().is_empty() {
+    @names.clear()
+    @computers.clear()
+  }
+
   @update_clock()
 }
 
 pub fn Room.obey(edit self, edit tx: Tx, name: Str, command: Command) {
-  require @names.has(name)
+  require @names.has(name), not @computers.has(name)
   claim @has_marked(old self, name, false)
 
   // A legal move or pass is made. Nothing else that anyone types changes a game that's under way,
@@ -275,7 +285,9 @@ pub fn Room.obey(edit self, edit tx: Tx, name: Str, command: Command) {
       :board => @show_board(edit tx, name)
       :words(containing) => @show_words(edit tx, name, containing)
       :help => @tell(edit tx, name, view.help)
-      :who => @tell(edit tx, name, "Here: {@names.join(", ")}")
+      :invite(guest, level) => @invite(edit tx, guest, level)
+      :dismiss(guest) => @dismiss(edit tx, guest)
+      :who => @tell(edit tx, name, view.who(@names, @computers))
       :quit => {
         @tell(edit tx, name, "Goodbye.")
         @outboxes.at_to_edit(name).is_last = true
@@ -285,6 +297,7 @@ pub fn Room.obey(edit self, edit tx: Tx, name: Str, command: Command) {
     reason = match e {
       NoGame(_) => "no game has started. Type start."
       GameUnderWay(_) => "a game is under way."
+      GuestRefusal(refusal) => refusal.reason
       game.Refusal(refusal) => view.refusal(refusal)
     }
 
@@ -295,11 +308,39 @@ pub fn Room.obey(edit self, edit tx: Tx, name: Str, command: Command) {
 type NoGame {}
 type GameUnderWay {}
 
+table GuestRefusal   | reason: Str {
+  name_taken         | "that name is taken."
+  too_many_computers | "the room has 4 computer players already."
+  room_full          | "the room is full."
+  no_such_computer   | "no computer player has that name."
+}
+
+fn Room.check_between_games(self) {
+  if @game is some(last) and not last.is_over() { fail GameUnderWay {} }
+}
+
+fn Room.invite(edit self, edit tx: Tx, name: Str, level: Level) {
+  @check_between_games()
+  if @names.has(name) { fail GuestRefusal.name_taken }
+  if @computers.size >= max_computers { fail GuestRefusal.too_many_computers }
+  if not @has_place_for(name) { fail GuestRefusal.room_full }
+  @names.push(name)
+  @computers[name] = level
+  @tell_everyone(edit tx, "{name} is here, played by the computer ({level.name}).")
+}
+
+fn Room.dismiss(edit self, edit tx: Tx, name: Str) {
+  @check_between_games()
+  if @computers.swap_remove(name) is none { fail GuestRefusal.no_such_computer }
+  @names.retain(other => other != name)
+  @tell_everyone(edit tx, "{name} has left.")
+}
+
 // Everyone who's here plays, in the order that they came. Each game, the next of them goes first.
 fn Room.start(edit self, edit tx: Tx, name: Str) {
-  if @game is some(last) and not last.is_over() { fail GameUnderWay {} }
+  @check_between_games()
   first = @next_to_go_first()
-  @game = Game(@setup, @names[first..] + @names[..first], @games_started)
+  @game = Game(@setup, @names[first..] + @names[..first], @games_started, @computers)
   @games_started += 1
   @announce(
     edit tx,
@@ -360,7 +401,12 @@ fn Room.set_away(edit self, edit tx: Tx, name: Str, is_away: Bool) {
   if current.is_over() { return }
   before = current.progress
   current.set_away(name, is_away)
-  if current.progress != before { @announce(edit tx, "{name}'s turn is skipped.") }
+  if current.progress == before { return }
+  if current.players[before.seat].name == name {
+    @announce(edit tx, "{name}'s turn is skipped.")
+  } else {
+    @tell_everyone(edit tx, @board_text())  // The last person went in a computer player's turn.
+  }
 }
 
 fn Room.show_board(edit self, edit tx: Tx, name: Str) { @tell(edit tx, name, @board_text()) }
@@ -377,9 +423,12 @@ fn Room.board_text(self) -> Text {
   "{view.picture(current)}\n{view.status(current)}"
 }
 
-// The clock only runs while there's someone to keep waiting.
+// The clock only runs in a person's turn, while there's another person to keep waiting.
 fn Room.update_clock(edit self) {
-  is_timed = @names.size > 1 and @game is some(current) and not current.is_over()
+  is_timed = @people().size > 1
+    and @game is some(current)
+    and not current.is_over()
+    and current.current_player().level is none
   @turn_deadline = if is_timed {
     @turn_deadline else (Clock.monotonic() + @turn_time)
   } else {

@@ -1,6 +1,6 @@
 // Everything about a game that's put into words for the players.
 import ./board { Board }
-import ./game { Ending, Game }
+import ./game { Ending, Game, Level }
 import ./history { History }
 import ./move { Move, max_replaced, max_written }
 import ./ring
@@ -132,6 +132,11 @@ pub fn move_made(name: Str, move: Move, before: Board, history: History, score: 
 
 pub fn preview(board: Board, score: Int) -> Text {
   "That would score {score}, and leave {letters(board.ring.size)}: {board.ring.utf8_lossy()}"
+}
+
+pub fn who(names: [Text], computers: Map<Text, Level>) -> Text {
+  entries = names.map(name => "{name}{if computers.has(name) { " (computer)" } else { "" }}")
+  "Here: {entries.join(", ")}"
 }
 
 pub fn word_list(words: [Text]) -> Text {
