@@ -265,6 +265,12 @@ pub fn Game.play(edit self, name: Str, move: Move) -> Int fails Refusal {
   score
 }
 
+pub fn Game.would_accept(self, move: Move) -> Bool {
+  claim result == (@move_refusal(move) is none)
+
+  not @is_over() and @is_on_list(move) and @board.judge(move, @progress.limit) is :legal(_, _)
+}
+
 // Returns the board and the score that the move would give this person now, whoever's turn it is.
 pub fn Game.preview(self, name: Str, move: Move) -> (Board, Int) fails Refusal {
   claim match @move_refusal(move) {

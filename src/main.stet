@@ -36,7 +36,7 @@ fn main() {
       port => Console.line("listening on {address.line_with_port(port)}"),
       talk.handle_connection,
       talk.send_goodbye,
-      background: room.run_clock,
+      background: () => _ = tasks.all(room.run_clock, room.run_computers),
     )
     if not has_listened { tasks.quit(1) }
   }

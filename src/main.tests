@@ -816,3 +816,120 @@ test "a computer player isn't kept waiting, and doesn't play on for a watcher" w
     expect not news.contains("rex plays") and not news.contains("rex passes")
   })
 }
+
+// ann comes, invites rex at this level and starts a game.
+fn start_with_rex(level: Str = "hard") {
+  enter(["ann"])
+  expect send("ann", "invite rex {level}\nstart\n").ends_with("It's ann's turn.\n")
+}
+
+test "a computer player moves by itself, as strongly as its level allows" with scenarios {
+  (level, move, deed, ring) = each(
+    ("hard", "add onerous 3-1", "adds onerous, and scores 4", "stonerou"),
+    ("", "add next 4-5", "adds next, and scores 2", "stonext"),
+    ("easy", "add echo 5-5", "adds echo, and scores 1", "stonecho"),
+  )
+  with_words("stone echo next onerous", () => {
+    start_with_rex(level)
+    enter(["cy"])
+    news = reply_to("ann", "pass")
+    expect news.contains("It's rex's turn.\nrex plays: {move}\nrex {deed}.\n\nRound 2.")
+    expect news.contains("Ring: {ring}\n") and news.ends_with("It's ann's turn.\n")
+    expect receive("cy") == news
+  })
+}
+
+test "a computer player settles a tie by the ring's length, and then by the list" with scenarios {
+  (list, word) = each(("stone emit echo", "emit"), ("stone emit echo eel", "eel"))
+  with_words(list, () => {
+    start_with_rex()
+    expect reply_to("ann", "pass").contains("rex adds {word}, and scores 1.\n")
+  })
+}
+
+test "a computer player breaks up a word, wins, and goes first in the next game" with scenarios {
+  with_words("stone next nest", () => {
+    start_with_rex()
+    expect reply_to("ann", "pass").contains("rex plays: add next 4-5\n")
+    expect would_score("ann", "add nest 1-2", 2)
+    news = reply_to("ann", "pass")
+    expect news.contains("It's rex's turn.\nrex passes.\n")
+    expect news.contains("Game over: a whole round went by without a move. rex wins!")
+
+    opening = reply_to("ann", "start")
+    expect opening.contains("Ring: next\n") and opening.contains("It's rex's turn.\nrex plays: ")
+    expect opening.ends_with("It's ann's turn.\n")
+  })
+}
+
+test "a computer player tightens" with scenarios {
+  with_words("stone one cat", () => {
+    start_with_rex()
+    news = reply_to("ann", "add one after 5 xyz")
+    expect news.contains("rex plays: tighten 1-5\nrex tightens the serpent, and scores 3.\n")
+    expect news.contains("Scores: ann -3, rex 3\n")
+  })
+}
+
+test "four computer players move in turn, and can share a tie" with scenarios {
+  with_words("stone one ton to on", () => {
+    enter(["ann"])
+    _ = send("ann", "invite a\ninvite b easy\ninvite c hard\ninvite d\nstart\n")
+    expect reply_to("ann", "pass").lines().filter(line => line.contains(" plays: "))
+      == ["a plays: add one", "b plays: add ton", "c plays: add to", "d plays: add on"]
+    expect reply_to("ann", "pass").contains("It's a tie: ann, a, b, c, d.")
+  })
+}
+
+test "a game goes on while one of its people is here, and no longer" with scenarios {
+  with_default_server(() => {
+    enter(["ann", "bob"])
+    _ = send("ann", "invite rex\nstart\n")
+    close("ann")
+    wait(1s)
+    news = reply_to("bob", "pass")
+    expect news.contains("rex plays: ") and news.ends_with("It's bob's turn.\n")
+    close("bob")
+    wait(1s)
+    expect send("cy", "cy\n").contains("Game over: all the players are away.")
+    expect reply_to("cy", "who") == "Here: cy\n"
+  })
+}
+
+test "a person's turn gets its full time after a computer player's" with scenarios {
+  with_turn_time(20s, () => {
+    enter(["ann"])
+    _ = send("ann", "invite rex\n")
+    enter(["bob"])
+    _ = send("ann", "start\n")
+    wait(15s)
+    expect reply_to("ann", "pass").ends_with("It's bob's turn.\n")
+    wait(19s)
+    expect not receive("bob").contains("ran out of time")
+    wait(3s)
+    expect receive("bob").starts_with("bob ran out of time")
+  })
+}
+
+test "when the last player quits as a computer player moves, nothing follows the ending"
+    with scenarios {
+  with_default_server(() => {
+    start_with_rex()
+    enter(["cy"])
+    lines = [("ann", "pass\nquit\n"), ("dee", "dee\n")]
+    _ = simulate(only: [], () => tasks.map(lines, ((name, line)) => send(name, line)))
+    wait(5s)
+    news = receive("cy").replace("dee is here.\n", "")
+    expect news.count("Game over: all the players are away.") == 1
+    expect news.ends_with("Type start to play again.\n") and news.count("rex plays") <= 1
+  })
+}
+
+test "help explains computer players" with scenarios {
+  with_default_server(() => {
+    enter(["ann"])
+    help = reply_to("ann", "help")
+    expect help.contains("invite rex hard") and help.contains("dismiss rex")
+    expect send("ann", "invite rex hard\ndismiss rex\n").ends_with("(hard).\nrex has left.\n")
+  })
+}

@@ -1,9 +1,11 @@
 // The state that all connections share: who is here, what each has yet to be sent, and the game.
-part places
+part places, thinking
 
+import cores
 import shared_state { SharedState, Table, Tx, Visitor }
 import tasks
 import ./command { Command }
+import ./computer
 import ./game { Game, Level, Progress, Setup }
 import ./move { Move }
 import ./view
@@ -13,6 +15,7 @@ const max_computers = 4
 const max_outbox_size = 256 << 10  // A member who falls further behind than this is disconnected.
 const clock_tick = 1s
 const output_added = tasks.Notify.new()
+const turn_changed = tasks.Notify.new()
 
 pub shared port Shared = SharedState<Room>
 
@@ -402,20 +405,23 @@ fn Room.set_away(edit self, edit tx: Tx, name: Str, is_away: Bool) {
   before = current.progress
   current.set_away(name, is_away)
   if current.progress == before { return }
-  if current.players[before.seat].name == name {
-    @announce(edit tx, "{name}'s turn is skipped.")
-  } else {
-    @tell_everyone(edit tx, @board_text())  // The last person went in a computer player's turn.
-  }
+
+  // The last person to go may end the game in a computer player's turn.
+  was_own_turn = current.players[before.seat].name == name
+  @announce(edit tx, if was_own_turn { "{name}'s turn is skipped." } else { none })
 }
 
 fn Room.show_board(edit self, edit tx: Tx, name: Str) { @tell(edit tx, name, @board_text()) }
 
 // Tells everyone what ended the last turn and how the game stands now, and times the next turn.
-fn Room.announce(edit self, edit tx: Tx, news: Str) {
+fn Room.announce(edit self, edit tx: Tx, news: Text?) {
   @turn_deadline = none
   @update_clock()
-  @tell_everyone(edit tx, "{news}\n{@board_text()}")
+  @tell_everyone(
+    edit tx,
+    if news is some(text) { "{text}\n{@board_text()}" } else { @board_text() },
+  )
+  tx.wake_all(turn_changed)
 }
 
 fn Room.board_text(self) -> Text {

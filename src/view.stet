@@ -26,6 +26,12 @@ pub const help: Str = """
                        are overlapped. Pieces may share letters, or leave some out.
                        The ring serpentcattrust becomes serpentrustcat, and saves 1.
     pass
+  Between games:
+    invite rex hard    bring in a computer player: easy, medium (the default) or hard.
+                       It writes a word with no other letters, or tightens to one piece.
+                       It makes the best such move that scores up to 1 if it's easy, up
+                       to 2 if it's medium, and with no limit if it's hard.
+    dismiss rex        send it away
   At any time:
     try add ...        see what a move would do, without making it
     try tighten ...
@@ -116,6 +122,23 @@ table cause(ending: Ending) -> Str {
   :no_room_left  => "the serpent can't get any tighter"
   :nobody_moved  => "a whole round went by without a move"
   :everyone_away => "all the players are away"
+}
+
+// The line that a player would type to make this move.
+pub fn typed(move: Move) -> Text {
+  match move {
+    :add(word, :after(1), "") => "add {word}"
+    :add(word, place, written) => {
+      at = match place {
+        :after(position) => "after {position}"
+        :over(span) => "{span.first}-{span.last}"
+      }
+
+      ending = if written == word { "" } else if written == "" { " -" } else { " {written}" }
+      "add {word} {at}{ending}"
+    }
+    :tighten(pieces) => "tighten {pieces.map(span => "{span.first}-{span.last}").join(" ")}"
+  }
 }
 
 pub fn move_made(name: Str, move: Move, before: Board, history: History, score: Int) -> Text {

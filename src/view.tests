@@ -1,3 +1,4 @@
+import ./command
 import ./game { Setup }
 import ./move { Span }
 import ./words
@@ -61,4 +62,18 @@ test "a long list of words is cut short, and says so" {
 test "the words that are shown are the host's first 200, sorted" {
   text = word_list(List.filled(199, "dog") + ["cat", "ant"])
   expect text.starts_with("cat dog dog") and not text.contains("ant")
+}
+
+test "a move is shown as it would be typed" {
+  line = each(
+    "add pen",
+    "add cat after 1",
+    "add toes 7-1",
+    "add echo 5-5",
+    "add cat 2-3 ca",
+    "add cat after 2 -",
+    "tighten 1-5",
+    "tighten 9-2 5-5",
+  )
+  expect command.parse(line) is :play(move) and typed(move) == line
 }
