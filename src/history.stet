@@ -1,6 +1,6 @@
 // What one player's moves have done to the ring in a game, which tells the words that they've
 // broken up. It keeps rings and not words, so a move takes no longer with a long word list.
-import ./ring { can_read, is_readable }
+import ./ring { can_read, is_readable, stretches }
 
 data Change { before: List<u8>, after: List<u8> }
 
@@ -17,6 +17,16 @@ pub fn History.has_broken_up(self, word: Str) -> Bool {
   @changes.value.any(change => {
     can_read(change.before, word.bytes) and not can_read(change.after, word.bytes)
   })
+}
+
+// Everything of 1 to `max_size` letters that's been broken up, for asking about many words at once.
+pub fn History.all_broken_up(self, max_size: Size) -> Set<List<u8>> {
+  var broken = Set<List<u8>>()
+  for change in @changes.value {
+    broken.add_all(stretches(change.before, max_size).difference(stretches(change.after, max_size)))
+  }
+
+  broken
 }
 
 // A move breaks up the words that are readable just before it and not just after, and a word that's

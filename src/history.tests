@@ -16,3 +16,10 @@ expect not history_of([("nesto", "stone")]).has_broken_up("nest")
 
 // The letters still run on, but the word would have to use one twice.
 expect history_of([("onioni", "oni")]).has_broken_up("onion")
+
+test "all that's been broken up can be listed" {
+  var history = History()
+  history.record(copy "abc".bytes, copy "abcx".bytes)
+  history.record(copy "abcx".bytes, copy "abc".bytes)
+  expect history.all_broken_up(2).map(letters => letters.utf8_lossy()) == ["ca", "cx", "x", "xa"]
+}

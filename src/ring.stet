@@ -47,6 +47,17 @@ pub fn can_read(ring: [u8], word: [u8]) -> Bool {
   find(ring, word) is not none
 }
 
+// Everything of 1 to `max_size` letters that can be read.
+pub fn stretches(ring: [u8], max_size: Size) -> Set<List<u8>> {
+  var found = Set<List<u8>>()
+  for start in 0..ring.size {
+    turned = rotate(ring, start)
+    for size in 0..min(max_size, ring.size) { found.add(copy turned[..size + 1]) }
+  }
+
+  found
+}
+
 pub spec fn rotated(ring: [u8], start: Int) -> [u8] {
   if 0 <= start <= ring.size { ring[start..] + ring[..start] } else { ring }
 }

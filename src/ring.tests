@@ -44,3 +44,9 @@ test "welding keeps every piece readable, and adds no letters" (
   expect pieces.all(piece => can_read(ring, piece))
   expect ring.size <= pieces.sum(piece => piece.size)
 }
+
+test "the stretches of a ring run across the join, but use no letter twice" {
+  expect stretches("oni", 16).map(letters => letters.utf8_lossy())
+    == ["o", "on", "oni", "n", "ni", "nio", "i", "io", "ion"]
+  expect stretches("aab", 2).map(letters => letters.utf8_lossy()) == ["a", "aa", "ab", "b", "ba"]
+}
