@@ -1,8 +1,9 @@
 // How a computer player chooses its move.
 import ./board { Board }
 import ./game { Game, Level }
+import ./gaps { Gaps, mark }
 import ./history { History }
-import ./move { Move, Span, max_replaced }
+import ./move { Move, Span }
 import ./ring { can_read, stretches }
 import ./words { max_word_size }
 
@@ -56,6 +57,7 @@ fn Search.try_adds(edit self, list: [Text]) {
   claimed = Set.of(@board.claimed)
   on_ring = stretches(@board.ring, max_word_size)
   broken_up = @history.all_broken_up(max_word_size)
+  gaps = Gaps(@board)
   for order, word in list {
     if claimed.has(word) { continue }
     is_on_ring = on_ring.has(word.bytes)
@@ -64,16 +66,12 @@ fn Search.try_adds(edit self, list: [Text]) {
     }
 
     worth = if is_on_ring or broken_up.has(word.bytes) { 0 } else { word.size }
-    for replaced in 0..=min(max_replaced, size) {
-      ring_size = size - replaced + word.size
-      if not @would_keep(Rank { score: worth + size - ring_size, ring_size, order }) { continue }
-      for last in 1..=size {
-        first = (last - replaced + size) % size + 1
-        @offer(
-          :add(word, if replaced == 0 { :after(last) } else { :over(Span { first, last }) }, word),
-          order,
-        )
-      }
+    marked = mark(word.bytes)
+    for at in gaps.candidates(marked) {
+      gap = gaps.all[at]
+      ring_size = size - gap.replaced + word.size
+      rank = Rank { score: worth + size - ring_size, ring_size, order }
+      if @would_keep(rank) and gap.may_take(marked) { @offer(:add(word, gap.place, word), order) }
     }
   }
 }
