@@ -38,6 +38,10 @@ pub type Room {
   claim every pub method {
     if (old self).is_in_order() { @is_in_order() }
   }
+  // No two games have the same number.
+  claim every pub method {
+    @games_started == old @games_started + Int(@is_playing() and not (old self).is_playing())
+  }
 
 spec fn Room.is_playing(self) -> Bool { @game is some(current) and current.progress.ending is none }
 
@@ -61,8 +65,27 @@ spec fn Room.is_in_order(self) -> Bool {
     and (if @is_playing() and @game is some(current) {
       every player in current.players { player.is_away or @names.has(player.name) }
     })
-    // A turn is timed whenever there's someone to keep waiting.
-    and (@turn_deadline is not none) == (@is_playing() and @names.size > 1)
+    // The computer plays just the seats of its own players, who are never here without a person.
+    and @computers.size <= 4
+    and (every name, _ in @computers { @names.has(name) })
+    and (@names.is_empty() or any name in @names { not @computers.has(name) })
+    and (if @is_playing() and @game is some(current) {
+      every player in current.players { player.level == @computers.get(player.name) }
+    })
+    and @is_timed_fairly()
+}
+
+// A turn is timed just when it's a person's, and there's another person to keep waiting.
+spec fn Room.is_timed_fairly(self) -> Bool {
+  (@turn_deadline is not none) == (@is_persons_turn() and people_among(@names, @computers) > 1)
+}
+
+spec fn people_among(names: [Text], computers: Map<Text, Level>) -> Int {
+  names.count(name => not computers.has(name))
+}
+
+spec fn Room.is_persons_turn(self) -> Bool {
+  @is_playing() and @game is some(current) and current.players[current.progress.seat].level is none
 }
 
 // The room has the same game as before, with the same ring, words, scores and broken-up words.
@@ -93,13 +116,33 @@ spec fn Room.has_ended_turn(self, before: Room) -> Bool {
   before.game is some(was) and @game is some(now) and now.has_ended_turn(was.progress)
 }
 
-// Any game that was under way now has this player as away, or as here, and the rest as they were.
+// This player's move has been made and scored, and their turn is over. It's the one rule for people
+// and for computer players.
+spec fn Room.has_played(self, was: Game, name: Str, move: Move) -> Bool {
+  @game is some(now)
+    and now.board.follows(was.board, move, was.progress.limit)
+    and now.has_ended_turn(Progress { ..was.progress, has_anyone_moved: true })
+    and was.board.judge(move, was.progress.limit, was.history_of(name)) is :legal(_, score)
+    and now.players.size == was.players.size
+    and every seat, player in now.players {
+      earlier = was.players[seat]
+      if player.name == name {
+        player.score == earlier.score + score
+          and player.history.follows(earlier.history, was.board.ring, now.board.ring)
+      } else {
+        player.score == earlier.score and player.history == earlier.history
+      }
+    }
+}
+
+// Any game that was under way now has this person as away, or as here, and the rest as they were.
 spec fn Room.has_marked(self, before: Room, name: Str, is_away: Bool) -> Bool {
   if before.is_playing() and before.game is some(was) {
     @game is some(now)
       and now.players.size == was.players.size
       and every seat, player in now.players {
-        player.is_away == if player.name == name { is_away } else { was.players[seat].is_away }
+        is_named = player.name == name and player.level is none
+        player.is_away == if is_named { is_away } else { was.players[seat].is_away }
       }
   }
 }
@@ -178,7 +221,12 @@ fn Room.tell_everyone(edit self, edit tx: Tx, message: Str) {
   for name in @people() { @tell(edit tx, name, message) }
 }
 
-fn Room.people(self) -> List<Text> { @names.filter(name => not @computers.has(name)) }
+fn Room.people(self) -> List<Text> {
+  claim result.size == people_among(@names, @computers)
+  claim result.is_empty() == every name in @names { @computers.has(name) }
+
+  @names.filter(name => not @computers.has(name))
+}
 
 pub type Entry = entered | name_taken | room_full
 
@@ -224,9 +272,18 @@ fn Room.has_place_for(self, name: Str) -> Bool {
 pub fn Room.leave(edit self, edit tx: Tx, name: Str) {
   require not @computers.has(name)
   claim not @names.has(name) and @has_same_standing(old self)
-  claim @names == (old @names).filter(other => other != name)
+
+  // The computer players go with the last person.
+  claim if any other in old @names { other != name and not (old @computers).has(other) } {
+    @names == (old @names).filter(other => other != name) and identical(@computers, old @computers)
+  } else {
+    @names.is_empty() and @computers.is_empty()
+  }
+
   claim @has_marked(old self, name, true)
-  claim if (old self).is_turn_of(name) {
+  claim if (old self).is_playing()
+      and @game is some(now)
+      and (now.is_deserted() or ((old self).is_turn_of(name) and (old self).is_persons_turn())) {
     @has_ended_turn(old self)
   } else {
     @has_same_turn(old self)
@@ -254,21 +311,7 @@ pub fn Room.obey(edit self, edit tx: Tx, name: Str, command: Command) {
   claim if (old self).is_playing() and old @game is some(was) {
     is_own_turn = was.turn_refusal(name) is none
     match command {
-      :play(move) if is_own_turn and was.move_refusal(move) is none => {
-        @game is some(now)
-          and now.board.follows(was.board, move, was.progress.limit)
-          and now.has_ended_turn(Progress { ..was.progress, has_anyone_moved: true })
-          and was.board.judge(move, was.progress.limit, was.history_of(name)) is :legal(_, score)
-          and every seat, player in now.players {
-            earlier = was.players[seat]
-            if player.name == name {
-              player.score == earlier.score + score
-                and player.history.follows(earlier.history, was.board.ring, now.board.ring)
-            } else {
-              player.score == earlier.score and player.history == earlier.history
-            }
-          }
-      }
+      :play(move) if is_own_turn and was.move_refusal(move) is none => @has_played(was, name, move)
       :pass if is_own_turn => @has_same_standing(old self) and @has_ended_turn(old self)
       else => @has_same_standing(old self) and @has_same_turn(old self)
     }
@@ -276,6 +319,19 @@ pub fn Room.obey(edit self, edit tx: Tx, name: Str, command: Command) {
 
   claim if command is :start and (old self).is_in_order() and not (old self).is_playing() {
     @has_started_fairly(old self)
+  }
+
+  // Computer players come and go between games, just as they're asked to and there's room for.
+  claim match command {
+    :invite(guest, level)
+      if not (old self).is_playing()
+        and not (old @names).has(guest)
+        and old @computers.size < 4
+        and old @names.size < 32 =>
+          @names == old @names + [guest] and @computers.get(guest) == level
+    :dismiss(guest) if not (old self).is_playing() and (old @computers).has(guest) =>
+      @names == (old @names).filter(other => other != guest) and not @computers.has(guest)
+    else => @names == old @names and identical(@computers, old @computers)
   }
 
   @set_away(edit tx, name, false)  // Any command brings back a player who ran out of time.
@@ -323,6 +379,8 @@ fn Room.check_between_games(self) {
 }
 
 fn Room.invite(edit self, edit tx: Tx, name: Str, level: Level) {
+  claim if (old self).is_in_order() and not (old @names).is_empty() { @is_in_order() }
+
   @check_between_games()
   if @names.has(name) { fail GuestRefusal.name_taken }
   if @computers.size >= max_computers { fail GuestRefusal.too_many_computers }
@@ -333,6 +391,8 @@ fn Room.invite(edit self, edit tx: Tx, name: Str, level: Level) {
 }
 
 fn Room.dismiss(edit self, edit tx: Tx, name: Str) {
+  claim if (old self).is_in_order() { @is_in_order() }
+
   @check_between_games()
   if @computers.swap_remove(name) is none { fail GuestRefusal.no_such_computer }
   @names.retain(other => other != name)
@@ -341,6 +401,8 @@ fn Room.dismiss(edit self, edit tx: Tx, name: Str) {
 
 // Everyone who's here plays, in the order that they came. Each game, the next of them goes first.
 fn Room.start(edit self, edit tx: Tx, name: Str) {
+  claim if (old self).is_in_order() { @is_in_order() }
+
   @check_between_games()
   first = @next_to_go_first()
   @game = Game(@setup, @names[first..] + @names[..first], @games_started, @computers)
@@ -369,6 +431,8 @@ fn Room.next_to_go_first(self) -> Size {
 }
 
 fn Room.play(edit self, edit tx: Tx, name: Str, move: Move) {
+  claim if (old self).is_in_order() { @is_in_order() }
+
   edit current = @game else fail NoGame {}
   before = current.board
   history = current.history_of(name)
@@ -394,6 +458,8 @@ fn Room.show_words(edit self, edit tx: Tx, name: Str, containing: Str) {
 }
 
 fn Room.pass(edit self, edit tx: Tx, name: Str) {
+  claim if (old self).is_in_order() { @is_in_order() }
+
   edit current = @game else fail NoGame {}
   current.pass(name)
   @announce(edit tx, "{name} passes.")
@@ -415,6 +481,9 @@ fn Room.show_board(edit self, edit tx: Tx, name: Str) { @tell(edit tx, name, @bo
 
 // Tells everyone what ended the last turn and how the game stands now, and times the next turn.
 fn Room.announce(edit self, edit tx: Tx, news: Text?) {
+  claim identical(self, Room { ..old self, outboxes: @outboxes, turn_deadline: @turn_deadline })
+  claim @is_timed_fairly()
+
   @turn_deadline = none
   @update_clock()
   @tell_everyone(
@@ -431,6 +500,12 @@ fn Room.board_text(self) -> Text {
 
 // The clock only runs in a person's turn, while there's another person to keep waiting.
 fn Room.update_clock(edit self) {
+  claim identical(self, Room { ..old self, turn_deadline: @turn_deadline })
+  claim @is_timed_fairly()
+  claim if old @turn_deadline is not none and @turn_deadline is not none {
+    @turn_deadline == old @turn_deadline
+  }
+
   is_timed = @people().size > 1
     and @game is some(current)
     and not current.is_over()
@@ -446,7 +521,7 @@ fn Room.end_late_turn(edit self, edit tx: Tx, now: MonotonicTime) {
   claim if (old self).is_in_order() { @is_in_order() }
   claim @has_same_standing(old self)
   claim if old @turn_deadline is some(deadline) and now >= deadline {
-    if (old self).is_playing() and old @game is some(was) {
+    if (old self).is_persons_turn() and old @game is some(was) {
       @has_ended_turn(old self) and @has_marked(old self, was.players[was.progress.seat].name, true)
     }
   } else {

@@ -6,6 +6,11 @@ part of room
 data Turn { game_number: Size, game: Game, level: Level }
 
 fn Room.computer_turn(self) -> Turn? {
+  claim (result is not none) == (@is_playing() and not @is_persons_turn())
+  claim if result is some(turn) {
+    @is_waiting_for(turn) and @game is some(current) and identical(turn.game, current)
+  }
+
   current = try @game
   if current.is_over() { return none }
   Turn { game_number: @games_started, game: current, level: try current.current_player().level }
@@ -15,11 +20,34 @@ fn Room.is_waiting_for(self, turn: Turn) -> Bool {
   @games_started == turn.game_number
     and @game is some(current)
     and current.progress == turn.game.progress
+    and not current.is_over()
+    and current.current_player().level == turn.level
 }
 
 // Makes the move just as a person's would be made, or else passes. It does nothing if the game has
 // ended since the turn began.
 fn Room.finish_computer_turn(edit self, edit tx: Tx, turn: Turn, choice: Move?) {
+  claim if (old self).is_in_order() { @is_in_order() }
+  claim @games_started == old @games_started
+
+  // It never moves for a person, in a game that's over, or in a later game.
+  claim if (old self).is_persons_turn()
+      or not (old self).is_playing()
+      or old @games_started != turn.game_number {
+    identical(self, old self)
+  }
+
+  // Whatever it chose, its turn ends.
+  claim if (old self).is_waiting_for(turn) and old @game is some(was) {
+    if choice is some(move) and was.move_refusal(move) is none {
+      @has_played(was, was.current_player().name, move)
+    } else {
+      @has_same_standing(old self) and @has_ended_turn(old self)
+    }
+  } else {
+    identical(self, old self)
+  }
+
   if not @is_waiting_for(turn) { return }
   current = @game else panic("a turn is in a game")
   name = current.current_player().name

@@ -4,6 +4,7 @@ import io
 import net
 import random
 import settings
+import unix
 
 type Client { socket: net.Conn, unread: List<u8> = [] }
 
@@ -83,6 +84,13 @@ fn main() {
   opening = dee.ask("start", "It's dee's turn.")
   if opening.contains("rex plays") { panic("rex moved in a game that was over") }
   if not dee.ask("pass", "It's dee's turn.").contains("rex plays") { panic("rex didn't move") }
+
+  // On Windows, :term is a kill. Elsewhere the server has to stop cleanly while rex is thinking.
+  _ = dee.ask("pass", "It's rex's turn.")
+  stopped = exec.stop(server, :term, 10s)
+  if stopped is not :exited(0) and Process.system() is not :windows {
+    panic("the server didn't stop cleanly")
+  }
 }
 
 // Squeezes the word in, followed by any letters that the claimed words need to have repeated.
