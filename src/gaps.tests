@@ -11,8 +11,8 @@ expect clues_in_text("stone", "t") == ["s$", "stone"]
 
 test "a word is offered the gaps where it restores what they cut" {
   gaps = Gaps(Board("stone"))
-  marked = mark("next")
-  found = gaps.candidates(marked).map(at => gaps.all[at]).filter(gap => gap.may_take(marked))
+  text = mark("next")
+  found = gaps.candidates(text).map(at => gaps.all[at]).filter(gap => gap.may_take(text))
 
   // These make stonenext, stonexte and stonext.
   expect found.map(gap => gap.place)

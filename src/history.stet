@@ -21,8 +21,20 @@ pub fn History.has_broken_up(self, word: Str) -> Bool {
 
 // Everything of 1 to `max_size` letters that's been broken up, for asking about many words at once.
 pub fn History.all_broken_up(self, max_size: Size) -> Set<List<u8>> {
+  claim every word: Text {
+    if 1 <= word.size <= max_size { result.has(word.bytes) == @has_broken_up(word) }
+  }
+
   var broken = Set<List<u8>>()
-  for change in @changes.value {
+  for at, change in @changes.value {
+    invariant every word: Text {
+      if 1 <= word.size <= max_size {
+        broken.has(word.bytes) == any done in @changes.value[..at] {
+          is_readable(done.before, word.bytes) and not is_readable(done.after, word.bytes)
+        }
+      }
+    }
+
     broken.add_all(stretches(change.before, max_size).difference(stretches(change.after, max_size)))
   }
 

@@ -49,10 +49,31 @@ pub fn can_read(ring: [u8], word: [u8]) -> Bool {
 
 // Everything of 1 to `max_size` letters that can be read.
 pub fn stretches(ring: [u8], max_size: Size) -> Set<List<u8>> {
+  claim every word: List<u8> {
+    result.has(word) == (1 <= word.size <= max_size and is_readable(ring, word))
+  }
+
   var found = Set<List<u8>>()
   for start in 0..ring.size {
+    invariant every word: List<u8> {
+      found.has(word)
+        == (1 <= word.size <= max_size and any at in 0..start { reads_at(ring, word, at) })
+    }
+
     turned = rotate(ring, start)
-    for size in 0..min(max_size, ring.size) { found.add(copy turned[..size + 1]) }
+    spec earlier = found
+    for size in 0..min(max_size, ring.size) {
+      invariant every word: List<u8> {
+        found.has(word)
+          == (earlier.has(word) or (1 <= word.size <= size and reads_at(ring, word, start)))
+      }
+
+      prove every word: List<u8> {
+        (word == turned[..size + 1]) == (word.size == size + 1 and reads_at(ring, word, start))
+      }
+
+      found.add(copy turned[..size + 1])
+    }
   }
 
   found
