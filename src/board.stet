@@ -40,9 +40,41 @@ fn Board.longest_word(self) -> Size {
 }
 
 // The ring that the move would make, whether or not that's legal.
+pub spec fn Board.ring_after(self, move: Move) -> [u8] {
+  move.intended_ring(@ring, @longest_word())
+}
+
+// A move is legal exactly when it keeps all of these rules.
+pub spec fn Board.permits(self, move: Move, limit: Int) -> Bool {
+  next = @ring_after(move)
+  move.is_on(@ring.size)
+    and move.rewrites_little(@ring)
+    and (every word in @claimed { is_readable(next, word.bytes) })
+    and match move {
+      :add(word, _, _) => {
+        not @claimed.has(word)
+          and is_readable(next, word.bytes)
+          and (next.size <= limit or next.size < @ring.size)
+      }
+      :tighten(_) => next.size < @ring.size
+    }
+}
+
+// A word that was already present, or that the mover has broken up, adds nothing to the score. Any
+// other adds its letters.
+pub spec fn Board.score_for(self, move: Move, history: History) -> Int {
+  if move is :add(word, _, _)
+      and not is_readable(@ring, word.bytes)
+      and not history.has_broken_up(word) {
+    word.size + @ring.size - @ring_after(move).size
+  } else {
+    @ring.size - @ring_after(move).size
+  }
+}
+
 pub fn Board.proposed(self, move: Move) -> List<u8> {
   require move.is_on(@ring.size)
-  claim result == move.intended_ring(@ring, @longest_word())
+  claim result == @ring_after(move)
 
   move.apply(@ring, @longest_word())
 }
@@ -50,31 +82,9 @@ pub fn Board.proposed(self, move: Move) -> List<u8> {
 // Says what the move would do, when the ring is allowed `limit` letters. The mover's `history` only
 // affects the score.
 pub fn Board.judge(self, move: Move, limit: Int, history: History = History()) -> Verdict {
-  // A move is legal exactly when it keeps all of these rules.
-  claim (result is :legal(_, _))
-    == (move.is_on(@ring.size)
-      and move.rewrites_little(@ring)
-      and (every word in @claimed { is_readable(@proposed(move), word.bytes) })
-      and match move {
-        :add(word, _, _) => {
-          not @claimed.has(word)
-            and is_readable(@proposed(move), word.bytes)
-            and (@proposed(move).size <= limit or @proposed(move).size < @ring.size)
-        }
-        :tighten(_) => @proposed(move).size < @ring.size
-      })
-
-  // A word that was already present, or that the mover has broken up, adds nothing to the score.
-  // Any other adds its letters.
+  claim (result is :legal(_, _)) == @permits(move, limit)
   claim if result is :legal(next, score) {
-    next == @proposed(move)
-      and if move is :add(word, _, _)
-          and not is_readable(@ring, word.bytes)
-          and not history.has_broken_up(word) {
-            score == word.size + @ring.size - next.size
-          } else {
-            score == @ring.size - next.size
-          }
+    next == @proposed(move) and score == @score_for(move, history)
   }
 
   // The words that would be lost are named, all of them and no others. Only a move that can't be

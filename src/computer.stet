@@ -1,10 +1,10 @@
 // How a computer player chooses its move.
-import ./board { Board }
+part best
+
 import ./game { Game, Level }
-import ./gaps { Gaps, mark }
-import ./history { History }
-import ./move { Move, Span }
-import ./ring { can_read, stretches }
+import ./gaps { Gap, Gaps, fits, mark, marked, replaces, stand_for_all }
+import ./move { Move, Place, Span, outside }
+import ./ring { can_read, is_readable, reads_at, stretches }
 import ./words { max_word_size }
 
 // Whether a player of this level would make a move with this score.
@@ -29,75 +29,145 @@ data Choice { move: Move, rank: Rank }
 // `Board.judge` has the last word on every move. It's too slow to ask about them all, so a move is
 // left out if it couldn't be legal, or couldn't be the best.
 type Search {
-  board: Board,
-  limit: Int,
-  history: History,
+  game: Game,
   level: Level,
   last_lost: Text,  // a claimed word, which the last move to lose any lost
   best: Choice? = none,
 }
+  claim @game.board.claimed.has(@last_lost)
+  claim if @best is some(best) { best.is_ranked_fairly(@game, @level) }
 
 // Returns the best plain move at this level for the player whose turn it is, or none to pass.
 pub fn choose(game: Game, level: Level) -> Move? {
-  var search = Search {
-    board: game.board,
-    limit: game.progress.limit,
-    history: game.current_player().history,
-    level,
-    last_lost: game.board.claimed[0],
+  claim if result is some(chosen) { is_option(game, level, chosen) }
+  claim if result is some(chosen) and not game.is_over() { game.would_accept(chosen) }
+
+  // It overlooks nothing, and only passes if it has no option.
+  claim every other: Move {
+    if is_option(game, level, other) {
+      result is some(chosen) and not is_better(game, other, chosen)
+    }
   }
 
-  search.try_adds(game.setup.words.all)
-  search.try_tightenings(game.setup.words.all.size)
+  var search = Search { game, level, last_lost: game.board.claimed[0] }
+  search.try_adds()
+  search.try_tightenings()
+  proof search.has_overlooked_nothing()
   search.best?.move
 }
 
-fn Search.try_adds(edit self, list: [Text]) {
-  size = @board.ring.size
-  claimed = Set.of(@board.claimed)
-  on_ring = stretches(@board.ring, max_word_size)
-  broken_up = @history.all_broken_up(max_word_size)
-  gaps = Gaps(@board)
-  for order, word in list {
+fn Search.try_adds(edit self) {
+  claim @follows(old self)
+  claim every order, word in @game.setup.words.all { @covers_word(word, order) }
+
+  list = @game.setup.words
+  claimed = Set.of(@game.board.claimed)
+  on_ring = stretches(@game.board.ring, max_word_size)
+  broken_up = @game.current_player().history.all_broken_up(max_word_size)
+  gaps = Gaps(@game.board)
+  for order, word in list.all {
+    invariant @follows(old self)
+    invariant every done in 0..order { @covers_word(list.all[done], done) }
+
     if claimed.has(word) { continue }
     is_on_ring = on_ring.has(word.bytes)
-    if is_on_ring and @would_keep(Rank { score: 0, ring_size: size, order }) {
-      @offer(:add(word, :after(1), ""), order)
+    if is_on_ring { @try_claiming(word, order) }
+    prove @covers(:add(word, :after(1), ""), order) by {
+      ring.rotation_keeps_words(@game.board.ring, 1, word.bytes)
     }
 
-    worth = if is_on_ring or broken_up.has(word.bytes) { 0 } else { word.size }
-    marked = mark(word.bytes)
-    for at in gaps.candidates(marked) {
-      gap = gaps.all[at]
-      ring_size = size - gap.replaced + word.size
-      rank = Rank { score: worth + size - ring_size, ring_size, order }
-      if @would_keep(rank) and gap.may_take(marked) { @offer(:add(word, gap.place, word), order) }
+    @try_writing(
+      word,
+      order,
+      if is_on_ring or broken_up.has(word.bytes) { 0 } else { word.size },
+      gaps,
+    )
+  }
+}
+
+fn Search.try_claiming(edit self, word: Str, order: Size) {
+  proved require @game.setup.words.all.get(order) == word, is_readable(@game.board.ring, word.bytes)
+  claim @follows(old self) and @covers(:add(word, :after(1), ""), order)
+
+  if @would_keep(Rank { score: 0, ring_size: @game.board.ring.size, order }) {
+    @offer(:add(word, :after(1), ""), order)
+  }
+}
+
+// `worth` is what the word scores, before the ring's growth is taken off.
+fn Search.try_writing(edit self, word: Str, order: Size, worth: Size, gaps: Gaps) {
+  proved require @game.setup.words.all.get(order) == word, gaps.are_for(@game.board)
+  proved require worth == worth_of(@game, word)
+  claim @follows(old self)
+  claim every place: Place { @covers(:add(word, place, word), order) }
+
+  size = @game.board.ring.size
+  text = mark(word.bytes)
+  candidates = gaps.candidates(text)
+  for i, at in candidates {
+    invariant @follows(old self)
+    invariant every done in candidates[..i] {
+      if done < gaps.all.size { @covers(:add(word, gaps.all[done].place, word), order) }
     }
+
+    gap = gaps.all[at]
+    proof writing_is_judged_by_size(@game, word, gap.place, gap.replaced)
+    ring_size = size - gap.replaced + word.size
+    rank = Rank { score: worth + size - ring_size, ring_size, order }
+    if @would_keep(rank) and gap.may_take(text) { @offer(:add(word, gap.place, word), order) }
+  }
+
+  prove every gap in gaps.all {
+    if fits(@game.board, gap.place, word.bytes) { @covers(:add(word, gap.place, word), order) }
+  }
+
+  prove every place: Place { @covers(:add(word, place, word), order) } by {
+    @gaps_cover_place(gaps, word, order, place)
   }
 }
 
 // The pieces from each letter go from longest to shortest, so a word that one loses is nearly
 // always lost by the next too, which is much quicker to see than a whole verdict.
-fn Search.try_tightenings(edit self, order: Size) {
-  size = @board.ring.size
-  for first in 1..=size {
-    for last in reverse 1..first { @try_piece(Span { first, last }, order) }
-    for last in reverse first..=size { @try_piece(Span { first, last }, order) }
+fn Search.try_tightenings(edit self) {
+  claim @follows(old self) and @covers_pieces_before(@game.board.ring.size + 1)
+
+  size = @game.board.ring.size
+  for first in 1..size + 1 {
+    invariant @follows(old self) and @covers_pieces_before(first)
+
+    for step in 0..size {
+      invariant @follows(old self) and @covers_pieces_before(first)
+      invariant every last in 1..=size {
+        if last < first and last >= first - step or last >= first and last >= first - step + size {
+          @covers_piece(first, last)
+        }
+      }
+
+      last = if step < first - 1 { first - 1 - step } else { first - 1 - step + size }
+      @try_piece(first, last)
+    }
   }
 }
 
-fn Search.try_piece(edit self, piece: Span, order: Size) {
-  move = Move.tighten([piece])
-  next = @board.proposed(move)
-  if @would_keep(Rank { score: @board.ring.size - next.size, ring_size: next.size, order })
+fn Search.try_piece(edit self, first: Int, last: Int) {
+  require 1 <= first <= @game.board.ring.size, 1 <= last <= @game.board.ring.size
+  claim @follows(old self) and @covers_piece(first, last)
+
+  move = Move.tighten([Span { first, last }])
+  order = @game.setup.words.all.size
+  next = @game.board.proposed(move)
+  if @would_keep(Rank { score: @game.board.ring.size - next.size, ring_size: next.size, order })
       and can_read(next, @last_lost.bytes) {
     @offer(move, order)
   }
 }
 
 // Keeps the move if it's legal, within the level, and the best so far.
-fn Search.offer(edit self, take move: Move, order: Size) {
-  match @board.judge(move, @limit, @history) {
+fn Search.offer(edit self, move: Move, order: Size) {
+  proved require is_plain(@game, move), order_of(@game, move) <= order
+  claim @follows(old self) and @covers(move, order)
+
+  match @game.board.judge(move, @game.progress.limit, @game.current_player().history) {
     :legal(next, score) => {
       rank = Rank { score, ring_size: next.size, order }
       if @would_keep(rank) { @best = Choice { move, rank } }
@@ -108,7 +178,7 @@ fn Search.offer(edit self, take move: Move, order: Size) {
 }
 
 fn Search.would_keep(self, rank: Rank) -> Bool {
-  (rank.ring_size <= @limit or rank.ring_size < @board.ring.size)
+  (rank.ring_size <= @game.progress.limit or rank.ring_size < @game.board.ring.size)
     and allows(@level, rank.score)
     and if @best is some(best) { rank.beats(best.rank) } else { true }
 }
