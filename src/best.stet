@@ -123,7 +123,6 @@ proof fn Search.gaps_cover_place(self, gaps: Gaps, word: Text, order: Size, plac
   if is_legal(@game, :add(word, place, word)) {
     replaced = @game.board.ring.size - outside(@game.board.ring, place).size
     writing_is_judged_by_size(@game, word, place, replaced)
-    prove stand_for_all(gaps.all, @game.board, replaced)
     if gaps.all.first_where(
       gap => gap.replaced == replaced and fits(@game.board, gap.place, word.bytes)
     ) is some(gap) {
@@ -142,15 +141,9 @@ proof fn Search.has_overlooked_nothing(self) {
   } by {
     match other {
       :add(word, _, _) => {
-        if @game.setup.words.all.find(word) is some(order) {
-          prove @covers_word(word, order)
-          prove @covers(other, order)
-        }
+        if @game.setup.words.all.find(word) is some(order) { prove @covers_word(word, order) }
       }
-      :tighten(pieces) => {
-        prove other == :tighten([Span { first: pieces[0].first, last: pieces[0].last }])
-        prove @covers_piece(pieces[0].first, pieces[0].last)
-      }
+      :tighten(pieces) => { prove @covers_piece(pieces[0].first, pieces[0].last) }
     }
   }
 }

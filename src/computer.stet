@@ -72,6 +72,8 @@ fn Search.try_adds(edit self) {
     if claimed.has(word) { continue }
     is_on_ring = on_ring.has(word.bytes)
     if is_on_ring { @try_claiming(word, order) }
+
+    // Writing nothing only turns the ring, so it can't claim a word that isn't there.
     prove @covers(:add(word, :after(1), ""), order) by {
       ring.rotation_keeps_words(@game.board.ring, 1, word.bytes)
     }
@@ -105,7 +107,6 @@ fn Search.try_writing(edit self, word: Str, order: Size, worth: Size, gaps: Gaps
   text = mark(word.bytes)
   candidates = gaps.candidates(text)
   for i, at in candidates {
-    invariant @follows(old self)
     invariant every done in candidates[..i] {
       if done < gaps.all.size { @covers(:add(word, gaps.all[done].place, word), order) }
     }
@@ -117,10 +118,7 @@ fn Search.try_writing(edit self, word: Str, order: Size, worth: Size, gaps: Gaps
     if @would_keep(rank) and gap.may_take(text) { @offer(:add(word, gap.place, word), order) }
   }
 
-  prove every gap in gaps.all {
-    if fits(@game.board, gap.place, word.bytes) { @covers(:add(word, gap.place, word), order) }
-  }
-
+  // Any other place is no better than one of the gaps.
   prove every place: Place { @covers(:add(word, place, word), order) } by {
     @gaps_cover_place(gaps, word, order, place)
   }
@@ -136,7 +134,6 @@ fn Search.try_tightenings(edit self) {
     invariant @follows(old self) and @covers_pieces_before(first)
 
     for step in 0..size {
-      invariant @follows(old self) and @covers_pieces_before(first)
       invariant every last in 1..=size {
         if last < first and last >= first - step or last >= first and last >= first - step + size {
           @covers_piece(first, last)

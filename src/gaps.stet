@@ -106,6 +106,7 @@ spec fn clue_for(cut: [u8], from: Int, to: Int) -> [u8] {
   marked(cut[from..to])[Int(from == 0)..to - from + 1 + Int(to < cut.size)]
 }
 
+// `found` has every clue that starts at `from` and stops before `end`.
 spec fn lists_clues(found: [Clue], cut: [u8], rest: [u8], from: Int, end: Int) -> Bool {
   every to in from + 1..end {
     if leads_in(cut, rest, from) and leads_out(cut, rest, to) {
@@ -121,12 +122,9 @@ fn clues(cut: [u8], rest: [u8]) -> List<Clue> {
 
   var found = List<Clue>()
   for from in 0..cut.size {
-    invariant every done in 0..from { lists_clues(found, cut, rest, done, cut.size + 1) }
-
     if not rest.ends_with(cut[..from]) { continue }
     for to in from + 1..cut.size + 1 {
       invariant every done in 0..from { lists_clues(found, cut, rest, done, cut.size + 1) }
-      invariant lists_clues(found, cut, rest, from, to)
 
       if rest.starts_with(cut[to..]) or cut[to..].starts_with(rest) {
         found.push(clue(cut, from, to))
@@ -240,8 +238,6 @@ pub fn Gaps.new(board: Board) -> Gaps {
   }
 
   for at, gap in all {
-    invariant is_index(by_clue, all, at)
-
     keys = gap.key_clues()
     for i, clue in keys {
       invariant is_index(by_clue, all, at)
@@ -254,6 +250,7 @@ pub fn Gaps.new(board: Board) -> Gaps {
   Gaps { all, by_clue }
 }
 
+// Adds a gap to those that are filed under this clue.
 fn file(edit by_clue: Map<Clue, List<Size>>, clue: [u8], at: Size) {
   claim is_filed(by_clue, clue, at)
   claim every other: Clue {
@@ -290,8 +287,6 @@ pub fn Gaps.candidates(self, text: [u8]) -> List<Size> {
         every to in 0..=text.size { @has_found(found, text, from, to) }
       }
 
-      invariant every to in 0..end { @has_found(found, text, start, to) }
-
       if @by_clue.get(text[start..end]) is some(gaps) { found.extend(gaps) }
     }
   }
@@ -303,7 +298,6 @@ pub fn Gaps.candidates(self, text: [u8]) -> List<Size> {
       }
     }
   } by {
-    prove text[start..start + clue.size] == clue
     prove @has_found(found, text, start, start + clue.size)
   }
 

@@ -10,21 +10,16 @@ proof fn restoring_takes_a_clue(word: [u8], rest: [u8], cut: [u8], found: [Clue]
   prove every start in 0..word.size + rest.size {
     if reads_at(word + rest, cut, start) { has_clue(marked(word), found) }
   } by {
-    prove cut.size > 0 by { prove cut.size > 0 or appears_at(rest, cut, 0) }
+    // If `cut` starts in the word, that gives its first letters. If it starts in `rest`, it has to
+    // run on into the word, since it isn't whole there.
     if start < word.size {
       to = min(cut.size, word.size - start)
-      prove leads_in(cut, rest, 0)
-      prove leads_out(cut, rest, to)
       prove appears_at(marked(word), clue_for(cut, 0, to), start + 1)
-      prove lists_clues(found, cut, rest, 0, cut.size + 1)
     } else {
       from = word.size + rest.size - start
       prove from < cut.size or appears_at(rest, cut, start - word.size)
       to = min(cut.size, from + word.size)
-      prove leads_in(cut, rest, from)
-      prove leads_out(cut, rest, to)
       prove appears_at(marked(word), clue_for(cut, from, to), 0)
-      prove lists_clues(found, cut, rest, from, cut.size + 1)
     }
   }
 }

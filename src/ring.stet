@@ -68,10 +68,6 @@ pub fn stretches(ring: [u8], max_size: Size) -> Set<List<u8>> {
           == (earlier.has(word) or (1 <= word.size <= size and reads_at(ring, word, start)))
       }
 
-      prove every word: List<u8> {
-        (word == turned[..size + 1]) == (word.size == size + 1 and reads_at(ring, word, start))
-      }
-
       found.add(copy turned[..size + 1])
     }
   }
