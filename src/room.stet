@@ -235,6 +235,7 @@ pub fn Room.enter(edit self, edit tx: Tx, name: Str) -> Entry {
     == (not (old @names).has(name)
       and ((old self).seated().has(name) or places_taken(old @names, (old self).seated()) < 32))
   claim @names == if result == :entered { old @names + [name] } else { old @names }
+  claim identical(@computers, old @computers)
   claim @has_same_standing(old self) and @has_same_turn(old self)
   claim if result == :entered { @has_marked(old self, name, false) }
 
@@ -518,6 +519,13 @@ fn Room.update_clock(edit self) {
 }
 
 fn Room.end_late_turn(edit self, edit tx: Tx, now: MonotonicTime) {
+  claim identical(self, Room {
+    ..old self,
+    outboxes: @outboxes,
+    game: @game,
+    turn_deadline: @turn_deadline,
+  })
+
   claim if (old self).is_in_order() { @is_in_order() }
   claim @has_same_standing(old self)
   claim if old @turn_deadline is some(deadline) and now >= deadline {

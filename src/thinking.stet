@@ -28,7 +28,12 @@ fn Room.is_waiting_for(self, turn: Turn) -> Bool {
 // ended since the turn began.
 fn Room.finish_computer_turn(edit self, edit tx: Tx, turn: Turn, choice: Move?) {
   claim if (old self).is_in_order() { @is_in_order() }
-  claim @games_started == old @games_started
+  claim identical(self, Room {
+    ..old self,
+    outboxes: @outboxes,
+    game: @game,
+    turn_deadline: @turn_deadline,
+  })
 
   // It never moves for a person, in a game that's over, or in a later game.
   claim if (old self).is_persons_turn()
