@@ -1,7 +1,9 @@
 # Notes
 
 ## Open questions about the spec
-None.
+- Should `after WORD` be refused when the word is on the ring more than once? Today it means the
+  copy that `Claimed:` shows, as the ticket says, and which copy that is depends on where the
+  numbering starts. Rule 3 is taken to be about the numbered move that the word stands for.
 
 ## Rules that must always hold
 1. Every claimed word stays readable clockwise, even one that crosses the join.
@@ -21,6 +23,9 @@ None.
    for the same score, and it only moves in its own turn.
 10. A computer player never overlooks a plain move within its level that would score more.
 11. Computer players never hold people up, or keep a game going without them.
+12. Naming a word gains me nothing. Each move that I make that way is one that I could have made with
+    numbers, for the same score.
+13. A move that's typed with numbers alone is judged by just those numbers.
 
 ## Other rules that a player would notice
 - The host is whoever starts the server. It has one room, with one game at a time.
@@ -43,6 +48,12 @@ None.
 - After each move the ring is renumbered so that the opening word starts at 1. An add that neither
   writes over nor splits the copy at 1 leaves that copy at 1, in `try` too, and so does `add WORD`
   with no place. After any other move, any copy may be at 1.
+- A claimed word may stand for the numbers that `Claimed:` shows beside it, as a piece of `tighten`
+  or after `after`, and nowhere else. Those are its first copy's, counting from 1, on the ring as it
+  is when the move is judged.
+- Naming a word that isn't claimed in this game gives `Refused: pen isn't a claimed word.`, for the
+  first such word that was typed. That comes after the refusals about the game, the turn and the
+  host's list, and before all the others. Any run of letters from a to z counts as a word there.
 - A tightened ring's two ends aren't overlapped so far that its longest word wouldn't fit.
 - Everyone in the room at `start` plays, in the order that they came, and each game the next of them
   goes first. If the last game's first player has left, it's the next in that game who's still here.
