@@ -39,6 +39,12 @@ fn Board.longest_word(self) -> Size {
   @claimed.map(word => word.size).max() else panic("a board has a word")
 }
 
+// Where a claimed word is. If it's on the ring more than once, this is its first copy.
+pub fn Board.place_of(self, word: Str) -> Span {
+  start = ring.find(@ring, word.bytes) else panic("a claimed word is readable")
+  Span { first: start + 1, last: (start + word.size - 1) % @ring.size + 1 }
+}
+
 // The ring that the move would make, whether or not that's legal.
 pub spec fn Board.ring_after(self, move: Move) -> [u8] {
   move.intended_ring(@ring, @longest_word())

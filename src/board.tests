@@ -10,6 +10,12 @@ fn board_of(letters: Str, take claimed: List<Text>) -> Board {
   headed(letters.bytes, claimed)
 }
 
+test "a word's place is its first copy's, and may cross the join" {
+  board = board_of("banana", ["banana", "ana", "nab", "a", "ananab"])
+  expect board.claimed.map(word => board.place_of(word))
+    == [span(1, 6), span(2, 4), span(5, 1), span(2, 2), span(2, 1)]
+}
+
 test "a new word scores its overlap, even across the join" {
   var board = Board("serpent")
   expect board.play(over("toes", 7, 1), 40) == 2

@@ -79,8 +79,8 @@ fn numbered(ring_letters: [u8]) -> Text {
 // Each word's place is written as the player would type it.
 fn claimed_words(board: Board) -> Text {
   places = board.claimed.map(word => {
-    start = ring.find(board.ring, word.bytes) else panic("a claimed word is readable")
-    "{word} {start + 1}-{(start + word.size - 1) % board.ring.size + 1}"
+    span = board.place_of(word)
+    "{word} {span.first}-{span.last}"
   })
 
   places.join(", ")
