@@ -1,8 +1,8 @@
 // The ring, the words that have been claimed on it, and the judging of a move.
-part rotation, untouched
+part naming, rotation, untouched
 
 import ./history { History }
-import ./move { Move, Place, Span, inside, outside }
+import ./move { Move, Place, Request, Span, inside, outside }
 import ./ring { can_read, chained, closed, is_readable, onward, reads_at, rotate, rotated }
 
 pub type Board { pub readonly ring: List<u8>, pub readonly claimed: List<Text> }

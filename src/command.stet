@@ -1,14 +1,14 @@
 // Reads the lines that players type. Nothing that fails to parse is ever shown to anyone.
 import ./game { Level }
-import ./move { Move, Span }
+import ./move { Request, Span }
 import ./words { is_letters }
 
 pub const max_name_size = 16
 
 pub type Command =
   | start
-  | play(Move)
-  | preview(Move)
+  | play(Request)
+  | preview(Request)
   | pass
   | board
   | words(containing: Text)
@@ -62,7 +62,7 @@ fn parse_invite(parts: [Str]) -> Command? {
   }
 }
 
-fn parse_move(parts: [Str]) -> Move fails Misread {
+fn parse_move(parts: [Str]) -> Request fails Misread {
   match parts {
     ["add", ..] => parse_add(parts[1..]) else fail Misread.bad_add
     ["tighten", ..] => parse_tighten(parts[1..]) else fail Misread.bad_tighten
@@ -70,21 +70,26 @@ fn parse_move(parts: [Str]) -> Move fails Misread {
   }
 }
 
-fn parse_add(parts: [Str]) -> Move? {
+fn parse_add(parts: [Str]) -> Request? {
   word = try parts.first()
   if not is_letters(word) { return none }
   match parts[1..] {
     [] => :add(word, :after(1), "")  // Writing nothing claims a word that's already there.
-    ["after", position] => :add(word, :after(try parse_position(position)), word)
-    ["after", position, letters] =>
-      :add(word, :after(try parse_position(position)), try parse_letters(letters))
+    ["after", target] => parse_add_after(word, target, word)
+    ["after", target, letters] => parse_add_after(word, target, try parse_letters(letters))
     [span] => :add(word, :over(try parse_span(span)), word)
     [span, letters] => :add(word, :over(try parse_span(span)), try parse_letters(letters))
     else => none
   }
 }
 
-fn parse_tighten(parts: [Str]) -> Move? {
+// The target is a letter's number, or a word.
+fn parse_add_after(word: Str, target: Str, letters: Str) -> Request? {
+  if is_letters(target) { return :add_after(word, target, letters) }
+  :add(word, :after(try parse_position(target)), letters)
+}
+
+fn parse_tighten(parts: [Str]) -> Request? {
   if parts.is_empty() { return none }
   var pieces = List<Span>()
   for part in parts { pieces.push(try parse_span(part)) }

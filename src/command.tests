@@ -8,6 +8,9 @@ expect parse("add cat 2-3 ca") == :play(:add("cat", :over(span(2, 3)), "ca"))
 expect parse("add cat 2-3 -") == :play(:add("cat", :over(span(2, 3)), ""))
 expect parse("add pen") == :play(:add("pen", :after(1), ""))
 expect parse("add after after 2") == :play(:add("after", :after(2), "after"))
+expect parse("add cat after Serpent") == :play(:add_after("cat", "serpent", "cat"))
+expect parse("add trust after serpent rust") == :play(:add_after("trust", "serpent", "rust"))
+expect parse("try add after after after -") == :preview(:add_after("after", "after", ""))
 expect parse("tighten 9-2 5") == :play(:tighten([span(9, 2), span(5, 5)]))
 
 test "a misspelled move is explained" {
@@ -26,6 +29,11 @@ test "a misspelled move is explained" {
   )
   expect parse("add {rest}") fails :bad_add
   expect parse("tighten {rest}") fails :bad_tighten
+}
+
+test "in an add, a word can only stand just after `after`" {
+  place = each("pen", "pen ca", "pen-7", "1-pen", "after pen-1", "after pen1", "after é", "after -")
+  expect parse("add cat {place}") fails :bad_add
 }
 
 expect parse("invite Rex") == :invite("rex", :medium)

@@ -7,9 +7,10 @@ fn new_game(list: Str, length: Length = 60, shrink: Shrink = 3) -> Game {
   Game(Setup { words: Frozen.of(words.parse(list)), length, shrink }, ["ann", "rex"], 0)
 }
 
+// These lines have only numbers, which mean the same in any game.
 fn parsed(line: Str) -> Move {
-  :play(move) = command.parse(line) else panic("that isn't a move")
-  move
+  :play(request) = command.parse(line) else panic("that isn't a move")
+  new_game("stone one").move_for(request)
 }
 
 test "each level makes the best move within its limit" {

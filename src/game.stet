@@ -3,7 +3,7 @@ part farming
 
 import ./board { Board }
 import ./history { History }
-import ./move { Move }
+import ./move { Move, Request }
 import ./ring { is_readable, reads_at, rotated }
 import ./words { WordList, max_word_size }
 
@@ -99,7 +99,13 @@ pub fn are_distinct(names: [Text]) -> Bool {
   }
 }
 
-pub type Refusal = game_over | not_playing | not_your_turn | not_on_list | illegal(board.Refusal)
+pub type Refusal =
+  | game_over
+  | not_playing
+  | not_your_turn
+  | not_on_list
+  | not_claimed(word: Text)
+  | illegal(board.Refusal)
 
 // Those of `names` that are in `computers` are played by the computer.
 pub fn Game.new(
@@ -144,7 +150,7 @@ pub fn Game.history_of(self, name: Str) -> History {
   if @seat_of(name) is some(seat) { @players[seat].history } else { History() }
 }
 
-fn Game.check_turn(self, name: Str) fails Refusal {
+pub fn Game.check_turn(self, name: Str) fails Refusal {
   if @is_over() { fail Refusal.game_over }
   if @seat_of(name) is none { fail Refusal.not_playing }
   if @current_player().name != name { fail Refusal.not_your_turn }
@@ -208,6 +214,22 @@ spec fn Game.is_first_present(self, from: Int) -> Bool {
   0 <= from <= @progress.seat
     and not @players[@progress.seat].is_away
     and every seat in from..@progress.seat { @players[seat].is_away }
+}
+
+// Returns the numbered move that the request stands for now, whether or not that's legal.
+pub fn Game.move_for(self, request: Request) -> Move fails Refusal {
+  match @board.look_up(request) {
+    :found(move) => move
+    :unclaimed(named) => {
+      // There's no move to judge, but these two refusals still come first.
+      if @is_over() { fail Refusal.game_over }
+      if request is :add_after(word, _, _) and not @setup.words.all.has(word) {
+        fail Refusal.not_on_list
+      }
+
+      fail Refusal.not_claimed(named)
+    }
+  }
 }
 
 // Makes the move, ends the turn, and returns the move's score.

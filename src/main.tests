@@ -933,3 +933,109 @@ test "help explains computer players" with scenarios {
     expect send("ann", "invite rex hard\ndismiss rex\n").ends_with("(hard).\nrex has left.\n")
   })
 }
+
+// Makes a move that has to score this much, and leave this ring.
+fn expect_move(name: Str, move: Str, score: Int, ring: Str) {
+  news = reply_to(name, move)
+  expect news.contains(", and scores {score}.\n") and news.contains("\nRing: {ring}\n")
+}
+
+test "other letters may follow a named word, and case doesn't matter" with scenarios {
+  with_default_server(() => {
+    start_game(["ann"])
+    expect_move("ann", "ADD trust AFTER Serpent rust", 1, "serpentrust")
+    expect_move("ann", "add pen after trust -", 0, "serpentrust")
+  })
+}
+
+test "a word that crosses the join can be named" with scenarios {
+  with_default_server(() => {
+    start_game(["ann"])
+    expect_move("ann", "add toes 7-1", 2, "serpentoe")
+    expect reply_to("ann", "add owl after toes") == "Refused: that would lose serpent.\n"
+    expect_move("ann", "add sea after toes eas", 0, "serpentoesea")
+  })
+}
+
+test "only a claimed word can be named" with scenarios {
+  with_default_server(() => {
+    start_game(["ann"])
+    prefix = each("", "try ")
+    expect reply_to("ann", "{prefix}add cat after pen") == "Refused: pen isn't a claimed word.\n"
+    expect reply_to("ann", "{prefix}add serpent after zzz")
+      == "Refused: zzz isn't a claimed word.\n"
+    expect reply_to("ann", "{prefix}add zzz after pen")
+      == "Refused: that word isn't on the host's list. Type words to see it.\n"
+    expect_move("ann", "add pen", 0, "serpent")
+    expect reply_to("ann", "{prefix}add cat after pen") == "Refused: that would lose serpent.\n"
+  })
+}
+
+test "a word in the wrong place is only explained" with scenarios {
+  with_default_server(() => {
+    start_game(["ann"])
+    board = reply_to("ann", "board")
+    line = each("add cat serpent", "add cat after serpent-1", "tighten serpent-7")
+    expect reply_to("ann", line).starts_with("Write it like: {line.cut(' ').0} ")
+    expect reply_to("ann", "board") == board
+  })
+}
+
+test "a command's own words can be claimed and named" with scenarios {
+  with_words("stone after add", () => {
+    start_game(["ann"])
+    expect_move("ann", "add after after stone", 0, "stoneafter")
+    expect_move("ann", "add add after after", 0, "stoneafteradd")
+  })
+}
+
+test "someone who can't move is told that, whatever they name" with scenarios {
+  with_default_server(() => {
+    enter(["ann", "bob"])
+    move = "add cat after owl"
+    expect reply_to("bob", move) == "Refused: no game has started. Type start.\n"
+    _ = reply_to("ann", "start")
+    expect reply_to("bob", move) == "Refused: it isn't your turn.\n"
+    expect reply_to("bob", "try {move}") == "Refused: owl isn't a claimed word.\n"
+    expect reply_to("bob", "try add cat after serpent")
+      == "That would score 0, and leave 10 letters: serpentcat\n"
+    enter(["cy"])
+    expect reply_to("cy", move).starts_with("Refused: you're watching")
+
+    for name in ["ann", "bob"] { _ = reply_to(name, "pass") }
+    for line in [move, "try add cat after owl", "try add zzz after owl"] {
+      expect reply_to("ann", line).starts_with("Refused: the game is over.")
+    }
+
+    // The next game opens with adder.
+    _ = reply_to("ann", "start")
+    expect reply_to("bob", "add cat after serpent") == "Refused: serpent isn't a claimed word.\n"
+  })
+}
+
+test "a word that's on the ring twice means the copy that's shown" with scenarios {
+  with_words("stone one cat", () => {
+    start_game(["ann"])
+    expect reply_to("ann", "add one after stone")
+      .contains("Ring: stoneone\nClaimed: stone 1-5, one 3-5\n")
+    expect_move("ann", "add cat after one", 0, "stonecatone")
+  })
+}
+
+test "a word that's named as the ring changes is looked up when the move is judged" with scenarios {
+  with_default_server(() => {
+    start_game(["ann", "bob"])
+    expect_move("ann", "add cat after serpent", 0, "serpentcat")
+    _ = reply_to("bob", "pass")
+    (_, heard) = simulate(
+      only: [],
+      () => tasks.all(
+        () => send("ann", "add owl after serpent\n"),
+        () => send("bob", "add sea after cat\n"),
+      ),
+    )
+
+    if heard.contains("Refused: it isn't your turn.") { _ = reply_to("bob", "add sea after cat") }
+    expect reply_to("ann", "board").contains("Ring: serpentowlcatsea\n")
+  })
+}

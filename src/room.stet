@@ -7,7 +7,7 @@ import tasks
 import ./command { Command }
 import ./computer
 import ./game { Game, Level, Progress, Setup }
-import ./move { Move }
+import ./move { Move, Request }
 import ./view
 
 pub const max_members = 32
@@ -312,7 +312,10 @@ pub fn Room.obey(edit self, edit tx: Tx, name: Str, command: Command) {
   claim if (old self).is_playing() and old @game is some(was) {
     is_own_turn = was.turn_refusal(name) is none
     match command {
-      :play(move) if is_own_turn and was.move_refusal(move) is none => @has_played(was, name, move)
+      :play(request)
+        if is_own_turn
+          and was.board.look_up(request) is :found(move)
+          and was.move_refusal(move) is none => @has_played(was, name, move)
       :pass if is_own_turn => @has_same_standing(old self) and @has_ended_turn(old self)
       else => @has_same_standing(old self) and @has_same_turn(old self)
     }
@@ -339,8 +342,8 @@ pub fn Room.obey(edit self, edit tx: Tx, name: Str, command: Command) {
   {
     match command {
       :start => @start(edit tx, name)
-      :play(move) => @play(edit tx, name, move)
-      :preview(move) => @preview(edit tx, name, move)
+      :play(request) => @play(edit tx, name, @move_for(name, request))
+      :preview(request) => @preview(edit tx, name, request)
       :pass => @pass(edit tx, name)
       :board => @show_board(edit tx, name)
       :words(containing) => @show_words(edit tx, name, containing)
@@ -431,6 +434,13 @@ fn Room.next_to_go_first(self) -> Size {
   0
 }
 
+// Someone who can't move now is told so, whatever words they named.
+fn Room.move_for(self, name: Str, request: Request) -> Move {
+  current = @game else fail NoGame {}
+  current.check_turn(name)
+  current.move_for(request)
+}
+
 fn Room.play(edit self, edit tx: Tx, name: Str, move: Move) {
   claim if (old self).is_in_order() { @is_in_order() }
 
@@ -441,9 +451,9 @@ fn Room.play(edit self, edit tx: Tx, name: Str, move: Move) {
   @announce(edit tx, view.move_made(name, move, before, history, score))
 }
 
-fn Room.preview(edit self, edit tx: Tx, name: Str, move: Move) {
+fn Room.preview(edit self, edit tx: Tx, name: Str, request: Request) {
   current = @game else fail NoGame {}
-  (board, score) = current.preview(name, move)
+  (board, score) = current.preview(name, current.move_for(request))
   @tell(edit tx, name, view.preview(board, score))
 }
 

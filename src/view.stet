@@ -179,6 +179,7 @@ pub fn refusal(reason: game.Refusal) -> Text {
     :not_playing => "you're watching this game. You'll be in the next."
     :not_your_turn => "it isn't your turn."
     :not_on_list => "that word isn't on the host's list. Type words to see it."
+    :not_claimed(word) => "{word} isn't a claimed word."
     :illegal(:no_such_position) => "the ring has no letter with that number."
     :illegal(:stretch_too_long) => {
       "a move may replace up to {max_replaced} letters, and write up to {max_written}."

@@ -75,5 +75,5 @@ test "a move is shown as it would be typed" {
     "tighten 1-5",
     "tighten 9-2 5-5",
   )
-  expect command.parse(line) is :play(move) and typed(move) == line
+  expect command.parse(line) is :play(request) and typed(new_game().move_for(request)) == line
 }
