@@ -1,6 +1,6 @@
 // Reads the lines that players type. Nothing that fails to parse is ever shown to anyone.
 import ./game { Level }
-import ./move { Request, Span }
+import ./move { Piece, Request, Span }
 import ./words { is_letters }
 
 pub const max_name_size = 16
@@ -91,8 +91,11 @@ fn parse_add_after(word: Str, target: Str, letters: Str) -> Request? {
 
 fn parse_tighten(parts: [Str]) -> Request? {
   if parts.is_empty() { return none }
-  var pieces = List<Span>()
-  for part in parts { pieces.push(try parse_span(part)) }
+  var pieces = List<Piece>()
+  for part in parts {
+    pieces.push(if is_letters(part) { :named(part) } else { :numbered(try parse_span(part)) })
+  }
+
   :tighten(pieces)
 }
 

@@ -11,24 +11,34 @@ expect parse("add after after 2") == :play(:add("after", :after(2), "after"))
 expect parse("add cat after Serpent") == :play(:add_after("cat", "serpent", "cat"))
 expect parse("add trust after serpent rust") == :play(:add_after("trust", "serpent", "rust"))
 expect parse("try add after after after -") == :preview(:add_after("after", "after", ""))
-expect parse("tighten 9-2 5") == :play(:tighten([span(9, 2), span(5, 5)]))
+expect parse("tighten 9-2 5") == :play(:tighten([:numbered(span(9, 2)), :numbered(span(5, 5))]))
+expect parse("tighten Cat after") == :play(:tighten([:named("cat"), :named("after")]))
+
+expect parse("tighten cat 1 a b")
+  == :play(:tighten([:named("cat"), :numbered(span(1, 1)), :named("a"), :named("b")]))
 
 test "a misspelled move is explained" {
   rest = each(
     "",
     "c4t 1",
-    "cat after",
     "cat -1",
     "cat 1-",
     "cat 1-2-3",
     "cat +1",
     "cat 1 c.t",
     "cat 1 é",
-    "cat 1 a b",
     "cat 9223372036854775808",
   )
   expect parse("add {rest}") fails :bad_add
   expect parse("tighten {rest}") fails :bad_tighten
+}
+
+expect parse("add cat after") fails :bad_add
+expect parse("add cat 1 a b") fails :bad_add
+
+test "a word can't be part of a numbered piece" {
+  piece = each("pen-7", "1-pen", "pen-cat", "pen-", "-pen", "pen1", "-")
+  expect parse("tighten {piece}") fails :bad_tighten
 }
 
 test "in an add, a word can only stand just after `after`" {

@@ -940,6 +940,30 @@ fn expect_move(name: Str, move: Str, score: Int, ring: Str) {
   expect news.contains(", and scores {score}.\n") and news.contains("\nRing: {ring}\n")
 }
 
+fn start_with_cat_and_trust() {
+  start_game(["ann"])
+  expect_move("ann", "add cat after serpent", 0, "serpentcat")
+  expect_move("ann", "add trust after cat", 0, "serpentcattrust")
+}
+
+test "claimed words can stand for their numbers" with scenarios {
+  with_default_server(() => {
+    start_with_cat_and_trust()
+    expect_move("ann", "tighten serpent trust cat", 1, "serpentrustcat")
+  })
+}
+
+test "named and numbered pieces may be mixed, and are judged as usual" with scenarios {
+  with_default_server(() => {
+    start_with_cat_and_trust()
+    expect reply_to("ann", "try tighten serpent 11-15 cat")
+      == "That would score 1, and leave 14 letters: serpentrustcat\n"
+    expect reply_to("ann", "tighten serpent trust") == "Refused: that would lose cat.\n"
+    expect reply_to("ann", "tighten serpent 1-99")
+      == "Refused: the ring has no letter with that number.\n"
+  })
+}
+
 test "other letters may follow a named word, and case doesn't matter" with scenarios {
   with_default_server(() => {
     start_game(["ann"])
@@ -953,6 +977,8 @@ test "a word that crosses the join can be named" with scenarios {
     start_game(["ann"])
     expect_move("ann", "add toes 7-1", 2, "serpentoe")
     expect reply_to("ann", "add owl after toes") == "Refused: that would lose serpent.\n"
+    expect reply_to("ann", "tighten toes serpent")
+      == "Refused: that wouldn't make the ring any shorter.\n"
     expect_move("ann", "add sea after toes eas", 0, "serpentoesea")
   })
 }
@@ -962,6 +988,10 @@ test "only a claimed word can be named" with scenarios {
     start_game(["ann"])
     prefix = each("", "try ")
     expect reply_to("ann", "{prefix}add cat after pen") == "Refused: pen isn't a claimed word.\n"
+    for move in ["tighten serpent owl dog", "tighten 1-99 owl"] {
+      expect reply_to("ann", "{prefix}{move}") == "Refused: owl isn't a claimed word.\n"
+    }
+
     expect reply_to("ann", "{prefix}add serpent after zzz")
       == "Refused: zzz isn't a claimed word.\n"
     expect reply_to("ann", "{prefix}add zzz after pen")
@@ -992,7 +1022,7 @@ test "a command's own words can be claimed and named" with scenarios {
 test "someone who can't move is told that, whatever they name" with scenarios {
   with_default_server(() => {
     enter(["ann", "bob"])
-    move = "add cat after owl"
+    move = each("add cat after owl", "tighten owl")
     expect reply_to("bob", move) == "Refused: no game has started. Type start.\n"
     _ = reply_to("ann", "start")
     expect reply_to("bob", move) == "Refused: it isn't your turn.\n"
@@ -1003,7 +1033,7 @@ test "someone who can't move is told that, whatever they name" with scenarios {
     expect reply_to("cy", move).starts_with("Refused: you're watching")
 
     for name in ["ann", "bob"] { _ = reply_to(name, "pass") }
-    for line in [move, "try add cat after owl", "try add zzz after owl"] {
+    for line in [move, "try {move}", "try add zzz after owl"] {
       expect reply_to("ann", line).starts_with("Refused: the game is over.")
     }
 

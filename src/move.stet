@@ -14,11 +14,13 @@ pub type Move =
   | add(word: Text, place: Place, letters: Text)  // writes `letters` there, to claim `word`
   | tighten(pieces: List<Span>)                   // makes a new ring of these pieces of the old
 
+pub type Piece = numbered(Span) | named(Text)
+
 // A move as a player typed it, in which claimed words may stand for numbers.
 pub type Request =
   | add(word: Text, place: Place, letters: Text)
   | add_after(word: Text, named: Text, letters: Text)
-  | tighten(pieces: List<Span>)
+  | tighten(pieces: List<Piece>)
 
 pub fn Span.is_on(self, ring_size: Size) -> Bool {
   1 <= @first <= ring_size and 1 <= @last <= ring_size

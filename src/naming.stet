@@ -11,6 +11,17 @@ pub fn Board.look_up(self, request: Request) -> Lookup {
       if not @claimed.has(named) { return :unclaimed(named) }
       :found(:add(word, :after(@place_of(named).last), letters))
     }
-    :tighten(pieces) => :found(:tighten(pieces))
+    :tighten(pieces) => {
+      var spans = List<Span>()
+      for piece in pieces {
+        match piece {
+          :numbered(span) => spans.push(span)
+          :named(word) if @claimed.has(word) => spans.push(@place_of(word))
+          :named(word) => return :unclaimed(word)
+        }
+      }
+
+      :found(:tighten(spans))
+    }
   }
 }
