@@ -20,8 +20,8 @@ pub type Command =
 
 pub table Misread | advice: Str {
   unknown         | "That isn't a command. Type help."
-  bad_add         | "Write it like: add trust 7, add toes 7-1, add cat after 7, or add pen."
-  bad_tighten     | "Write it like: tighten 1-7 11-15 8-10."
+  bad_add         | "Write it like: add trust 7, add toes 7-1, add cat after 7, add cat after serpent, or add pen."
+  bad_tighten     | "Write it like: tighten 1-7 11-15 8-10, or tighten serpent trust cat."
   bad_invite      | "Write it like: invite rex, or invite rex hard. A name is 1 to 16 letters or digits, and a level is easy, medium or hard."
   bad_dismiss     | "Write it like: dismiss rex. A name is 1 to 16 letters or digits."
 }

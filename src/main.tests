@@ -236,6 +236,7 @@ test "help's examples do what it says" with scenarios {
       ("add trust 7", 1, "serpentrust"),
       ("add toes 7-1", 2, "serpentoe"),
       ("add cat after 7", 0, "serpentcat"),
+      ("add cat after serpent", 0, "serpentcat"),
       ("add trust 7 trusty", 0, "serpentrusty"),
       ("add pen", 0, "serpent"),
     )
@@ -249,10 +250,11 @@ test "help's tightening works on the ring that it names" with scenarios {
   with_default_server(() => {
     start_game(["ann"])
     help = send("ann", "help\n")
-    expect help.contains("tighten 1-7 11-15 8-10")
+    move = each("tighten 1-7 11-15 8-10", "tighten serpent trust cat")
+    expect help.contains(move)
     expect help.contains("serpentcattrust becomes serpentrustcat, and saves 1")
     expect send("ann", "add cat after 7\nadd trust after 10\n").contains("Ring: serpentcattrust\n")
-    expect send("ann", "try tighten 1-7 11-15 8-10\n")
+    expect send("ann", "try {move}\n")
       == "That would score 1, and leave 14 letters: serpentrustcat\n"
   })
 }
@@ -264,7 +266,7 @@ test "the advice on a mistyped move has only moves that work" with scenarios {
     mistyped = each("add", "tighten")
     if mistyped == "tighten" { _ = send("ann", "add cat after 7\nadd trust after 10\n") }
     advice = send("ann", "{mistyped}\n")
-    expect advice.starts_with("Write it like: {mistyped} ")
+    expect advice.starts_with("Write it like: {mistyped} ") and advice.contains(" serpent")
     for example in advice.trim_prefix("Write it like: ").trim_suffix(".\n").split(',') {
       expect send("ann", "try {example.trim_prefix(" or")}\n").starts_with("That would score")
     }

@@ -26,6 +26,9 @@ pub const help: Str = """
                        are overlapped. Pieces may share letters, or leave some out.
                        The ring serpentcattrust becomes serpentrustcat, and saves 1.
     pass
+  A claimed word may stand for the numbers shown beside it, in two places:
+    add cat after serpent        after its last letter, like add cat after 7
+    tighten serpent trust cat    as a piece. Words and numbered pieces may be mixed.
   Between games:
     invite rex hard    bring in a computer player: easy, medium (the default) or hard.
                        It writes a word with no other letters, or tightens to one piece.
