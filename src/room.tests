@@ -93,7 +93,14 @@ type Model {
 
 // A line to type, with the word that it claims and the ring that it should make. That may be
 // shown turned, unless the move spares the opening word at 1.
-type Proposal { line: Text, word: Text?, ring: Text, is_short: Bool = true, numbered: Text? = none }
+type Proposal {
+  line: Text,
+  word: Text?,
+  ring: Text,
+  is_short: Bool = true,
+  numbered: Text? = none,
+  named: List<Text> = [],  // the words that stand for numbers in the line
+}
 
 type Outcome = scores(Int) | refused(Text)
 
@@ -111,6 +118,18 @@ fn Model.stretch(self, first: Int, last: Int) -> Text {
 // The whole ring, starting just after this position.
 fn Model.from_after(self, position: Int) -> Text { @stretch(position % @ring.size + 1, position) }
 
+// The first and last positions of the word's first copy, if it has one.
+fn Model.place(self, word: Str) -> (Int, Int)? {
+  start = try "{@ring}{@ring}".find_bytes(word)
+  (start + 1, (start + word.size - 1) % @ring.size + 1)
+}
+
+// A word to name, which is usually a claimed one.
+fn Model.draw_name(self, edit rng: random.Rng) -> Text {
+  if rng.below(5) == 0 { return model_words[rng.below(model_words.size)] }
+  @claimed[rng.below(@claimed.size)]
+}
+
 fn Model.draw_add(self, edit rng: random.Rng) -> Proposal {
   word = model_words[rng.below(model_words.size)]
   if rng.below(8) == 0 {
@@ -124,11 +143,19 @@ fn Model.draw_add(self, edit rng: random.Rng) -> Proposal {
     else => ("", word)
   }
 
-  first = 1 + rng.below(@ring.size)
-  if rng.below(3) == 0 {
+  var first = 1 + rng.below(@ring.size)
+  if rng.below(2) == 0 {
+    var target = "{first}", named = List<Text>()
+    if rng.below(2) == 0 {
+      target = @draw_name(edit rng)
+      named.push(target)
+      if @place(target) is some((_, end)) { first = end }
+    }
+
     return Proposal {
-      line: "add {word} after {first}{suffix}",
+      line: "add {word} after {target}{suffix}",
       word,
+      named,
       ring: written + @from_after(first),
       numbered: if first >= @claimed[0].size or written == "" {
         @ring[..first] + written + @ring[first..]
@@ -152,12 +179,20 @@ fn Model.draw_add(self, edit rng: random.Rng) -> Proposal {
 }
 
 fn Model.draw_tighten(self, edit rng: random.Rng) -> Proposal {
-  var line = "tighten", ring = ""
+  var line = "tighten", ring = "", named = List<Text>()
   for _ in 0..=rng.below(3) {
-    first = 1 + rng.below(@ring.size)
-    last = 1 + rng.below(@ring.size)
-    line.add(" {first}-{last}")
-    piece = @stretch(first, last)
+    piece = if rng.below(3) == 0 {
+      name = @draw_name(edit rng)
+      named.push(name)
+      line.add(" {name}")
+      name
+    } else {
+      first = 1 + rng.below(@ring.size)
+      last = 1 + rng.below(@ring.size)
+      line.add(" {first}-{last}")
+      @stretch(first, last)
+    }
+
     var shared = piece.size
     while not ring.ends_with(piece[..shared]) { shared -= 1 }
     ring.add(piece[shared..])
@@ -165,10 +200,14 @@ fn Model.draw_tighten(self, edit rng: random.Rng) -> Proposal {
 
   var size = min(ring.size, @claimed.map(word => word.size).max() else 0)
   while not ring.starts_with(ring[size..]) { size += 1 }
-  Proposal { line, word: none, ring: ring[..size] }
+  Proposal { line, word: none, ring: ring[..size], named }
 }
 
 fn Model.judge(self, name: Str, proposal: Proposal, limit: Int) -> Outcome {
+  for word in proposal.named {
+    if not @claimed.has(word) { return :refused("{word} isn't a claimed word.") }
+  }
+
   if not proposal.is_short {
     return :refused("a move may replace up to 8 letters, and write up to 16.")
   }
@@ -230,7 +269,7 @@ test "players are told what a plain model of the ring would tell them" (seed: u3
   _ = room.take_outbox("bob")
 
   var model = Model {}, scores = [0, 0], turns = 0
-  for _ in 0..300 {
+  for _ in 0..450 {
     (mover, other) = (names[turns % 2], names[1 - turns % 2])
     proposal = if rng.below(3) == 0 {
       model.draw_tighten(edit rng)
@@ -283,6 +322,7 @@ test "players are told what a plain model of the ring would tell them" (seed: u3
           expect first.to_int() is some(from)
             and last?.to_int() is some(to)
             and model.stretch(from, to) == word
+            and model.place(word) == (from, to)
         }
 
         if reply.contains("Game over") { return }

@@ -75,6 +75,11 @@ fn main() {
     "tighten{" 2-1 1".repeat(169)}",
     "Refused: that wouldn't make the ring any shorter.",
   )
+
+  // As many words as a line holds. They're the ring's own 12, five times round but for the last.
+  names = List.filled_by(59, i => stretches[i * word_size % ring_size]).join(" ")
+  _ = ask(clients[0], "tighten {names}", "Refused: that wouldn't make the ring any shorter.")
+  _ = ask(clients[0], "tighten {names} unclaimed", "Refused: unclaimed isn't a claimed word.")
   _ = ask(
     clients[0],
     "tighten 1-191",
