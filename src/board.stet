@@ -2,7 +2,7 @@
 part naming, rotation, untouched
 
 import ./history { History }
-import ./move { Move, Place, Request, Span, inside, outside }
+import ./move { Move, Piece, Place, Request, Span, inside, outside }
 import ./ring { can_read, chained, closed, is_readable, onward, reads_at, rotate, rotated }
 
 pub type Board { pub readonly ring: List<u8>, pub readonly claimed: List<Text> }
@@ -37,12 +37,6 @@ fn Board.longest_word(self) -> Size {
   claim any word in @claimed { word.size == result }
 
   @claimed.map(word => word.size).max() else panic("a board has a word")
-}
-
-// Where a claimed word is. If it's on the ring more than once, this is its first copy.
-pub fn Board.place_of(self, word: Str) -> Span {
-  start = ring.find(@ring, word.bytes) else panic("a claimed word is readable")
-  Span { first: start + 1, last: (start + word.size - 1) % @ring.size + 1 }
 }
 
 // The ring that the move would make, whether or not that's legal.

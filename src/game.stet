@@ -216,8 +216,22 @@ spec fn Game.is_first_present(self, from: Int) -> Bool {
     and every seat in from..@progress.seat { @players[seat].is_away }
 }
 
+spec fn Game.adds_unlisted_word(self, request: Request) -> Bool {
+  request is :add(word, _, _) | :add_after(word, _, _) and not @setup.words.all.has(word)
+}
+
 // Returns the numbered move that the request stands for now, whether or not that's legal.
 pub fn Game.move_for(self, request: Request) -> Move fails Refusal {
+  claim match @board.look_up(request) {
+    :found(move) => succeeds and result == move
+    :unclaimed(named) => fails given and match given {
+      :game_over => @is_over()
+      :not_on_list => not @is_over() and @adds_unlisted_word(request)
+      :not_claimed(word) => word == named and not @is_over() and not @adds_unlisted_word(request)
+      else => false
+    }
+  }
+
   match @board.look_up(request) {
     :found(move) => move
     :unclaimed(named) => {

@@ -32,7 +32,9 @@ pub fn spells(ring: [u8], word: [u8], start: Size) -> Bool {
 // Returns the first position from which the word can be read.
 pub fn find(ring: [u8], word: [u8]) -> Size? {
   claim (result is not none) == is_readable(ring, word)
-  claim if result is some(start) { reads_at(ring, word, start) }
+  claim if result is some(start) {
+    reads_at(ring, word, start) and every earlier in 0..start { not reads_at(ring, word, earlier) }
+  }
 
   for start in 0..ring.size {
     if spells(ring, word, start) { return start }
