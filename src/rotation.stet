@@ -57,6 +57,68 @@ pub proof fn rotation_changes_no_verdict(
   }
 }
 
+// A word needs no renumbering. As a piece it has the same letters whichever copy is meant, but
+// after `after` it only points at the same letter if the ring has no other copy.
+spec fn is_same_request(a: Request, b: Request, letters: [u8], turn: Int) -> Bool {
+  match a {
+    :add(word, place, written) => {
+      b is :add(other_word, other_place, other_written)
+        and other_word == word
+        and other_written == written
+        and is_same_place(place, other_place, letters.size, turn)
+    }
+    :add_after(_, named, _) => b == a and every i in 0..letters.size {
+      every j in 0..i {
+        not (reads_at(letters, named.bytes, i) and reads_at(letters, named.bytes, j))
+      }
+    }
+    :tighten(pieces) => {
+      b is :tighten(others) and others.size == pieces.size and every i, piece in pieces {
+        match piece {
+          :numbered(span) =>
+            others[i] is :numbered(other) and is_same_span(span, other, letters.size, turn)
+          :named(_) => others[i] == piece
+        }
+      }
+    }
+  }
+}
+
+pub proof fn rotation_changes_no_named_move(
+  board: Board,
+  turned: Board,
+  turn: Int,
+  request: Request,
+  turned_request: Request,
+  limit: Int,
+  history: History,
+) {
+  require 0 <= turn < board.ring.size, every word in board.claimed { word.size > 0 }
+  require turned.ring == rotated(board.ring, turn), turned.claimed == board.claimed
+  require is_same_request(request, turned_request, board.ring, turn)
+  claim match board.look_up(request) {
+    :found(move) => turned.look_up(turned_request) is :found(turned_move)
+      and turned.judge(turned_move, limit, history) == board.judge(move, limit, history)
+    :unclaimed(word) => turned.look_up(turned_request) == :unclaimed(word)
+  }
+
+  :found(move) = board.look_up(request) else return
+  :found(turned_move) = turned.look_up(turned_request) else return
+  if move is :tighten(pieces) and turned_move is :tighten(turned_pieces) {
+    prove every i in 0..pieces.size {
+      inside(turned.ring, turned_pieces[i]) == inside(board.ring, pieces[i])
+        and turned_pieces[i].is_on(turned.ring.size) == pieces[i].is_on(board.ring.size)
+    }
+  } else {
+    if request is :add_after(_, named, _) {
+      start = turned.place_of(named).first - 1
+      prove reads_at(board.ring, named.bytes, onward(board.ring.size, start, turn))
+    }
+
+    rotation_changes_no_verdict(board, turned, turn, move, turned_move, limit, history)
+  }
+}
+
 // A move breaks up the same words, however the rings before and after it are turned.
 pub proof fn rotation_breaks_up_the_same_words(
   history: History,

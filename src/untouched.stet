@@ -61,6 +61,22 @@ pub proof fn tighten_keeps_whole_words(
   closing_keeps_word(line, board.longest_word(), word.bytes, piece_start(letters, index) + start)
 }
 
+// Whichever copy it means, and across the join too, naming a word never puts that word at risk.
+pub proof fn move_keeps_named_words(board: Board, request: Request, move: Move, word: Text) {
+  require board.look_up(request) == :found(move), move.is_on(board.ring.size), word.size > 0
+  require (request is :add_after(_, named, _) and named == word)
+    or (request is :tighten(pieces) and pieces.has(:named(word)))
+  claim is_readable(board.proposed(move), word.bytes)
+
+  if request is :tighten(pieces) and move is :tighten(spans) {
+    if pieces.find(:named(word)) is some(index) {
+      tighten_keeps_whole_words(board, spans, word, index, 0)
+    }
+  } else {
+    add_keeps_other_words(board, move, word.bytes, board.place_of(word).first - 1)
+  }
+}
+
 spec fn piece_start(pieces: [List<u8>], index: Int) -> Int {
   if 0 <= index < pieces.size { chained(pieces[..index + 1]).size - pieces[index].size } else { 0 }
 }
