@@ -54,6 +54,7 @@
 - Naming a word that isn't claimed in this game gives `Refused: pen isn't a claimed word.`, for the
   first such word that was typed. That comes after the refusals about the game, the turn and the
   host's list, and before all the others. Any run of letters from a to z counts as a word there.
+- The limit of 1,024 bytes is on the line as it's typed, and not on the numbers that it stands for.
 - A tightened ring's two ends aren't overlapped so far that its longest word wouldn't fit.
 - Everyone in the room at `start` plays, in the order that they came, and each game the next of them
   goes first. If the last game's first player has left, it's the next in that game who's still here.
