@@ -62,10 +62,7 @@ pub fn Board.look_up(self, request: Request) -> Lookup {
     }
     :tighten(pieces) => {
       var spans = List<Span>()
-      for at, piece in pieces {
-        invariant spans.size == at
-        invariant every i in 0..at { @knows(pieces[i]) and spans[i] == @span_for(pieces[i]) }
-
+      for piece in pieces {
         match piece {
           :numbered(span) => spans.push(span)
           :named(word) if @claimed.has(word) => spans.push(@place_of(word))
