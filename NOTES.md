@@ -23,8 +23,8 @@
    for the same score, and it only moves in its own turn.
 10. A computer player never overlooks a plain move within its level that would score more.
 11. Computer players never hold people up, or keep a game going without them.
-12. Naming a word gains me nothing. Each move that I make that way is one that I could have made with
-    numbers, for the same score.
+12. Naming a word gains me nothing. Each move that I make that way is one that I could have made
+    with numbers, for the same score.
 13. A move that's typed with numbers alone is judged by just those numbers.
 
 ## Other rules that a player would notice
