@@ -53,3 +53,37 @@ README.md or NOTES.md allows each of these. I saw each happen, and it could hurt
    -16. As bob, `tighten serpent` then scores 16.
 5. **32 idle connections from one address shut everyone else out,** with `The room is full.` Each
    may stay silent for two hours, and the host has no command to send them away.
+
+## 2027-01-09, second review, at 00ecfd7
+No new bug. The code hasn't changed since the review above, so its slow computer turn is still open.
+
+### What I tried, on the built server
+- 299 games among up to five people and their computer players, with `--turn-time 1s` and random
+  drops, quits and returns: 2,389 moves and 278 turns that ran out. I replayed one player's text
+  against the rules, for whose turn it was, the clock, scores, `Claimed:` and winners. All agreed.
+- The real time limits: a minute for a name, a minute without reading, the 3-minute turn, and a line
+  left half typed for nearly 4 minutes. I didn't wait out the two hours of silence.
+- Ending the game, and stopping the server, in the middle of the slow computer turn above. Neither
+  waited for it, and the next game's computer player moved in half a second.
+- 200,000 games and 120,000 names on one server, which stayed under 5 MB. A list of 2,000,000 words.
+  30 clients flooding `words` with a list of 300,000, which held up neither a person nor a computer.
+- Names like `GET`, a client that closes its sending side, coming back at once after `quit`, lists
+  in other encodings, and naming every claimed word in one `tighten` (443 bytes at most).
+
+### For the owner to decide
+These follow on from the five above. No rule forbids them, but I saw each happen.
+
+6. **A stranger can throw a player on a slow link out of a game, and take their seat.** ann plays
+   bob, and reads steadily at 50 KB a second. eve connects, gives a 16-character name and drops, as
+   fast as one loop can. Each visit is announced to everyone, so in about 6 seconds ann is dropped,
+   with `You fell too far behind.` eve then gives the name `ann`, and has her seat and score. That
+   worked 3 times out of 3, and 2 out of 3 at 125 KB a second. Against a computer player, it ends
+   the game. Between games, one connection that repeats `invite` and `dismiss` dropped a reader of
+   1 MB a second in under a second. This was all on loopback, with the reader slowed on purpose.
+7. **A connection that drops for a moment can lose a game between two people.** ann is ahead, and
+   passes as a round begins. bob's connection drops in his turn, which counts as a pass at once,
+   though he has nearly all his time left. `a whole round went by without a move. ann wins!` He's
+   back within a second, and his move is refused.
+8. **A word list whose lines end in CR alone loses words with no warning.** It's accepted, but its
+   first `#` hides all the rest of the file. With `printf 'cat\rdog\r# more\rowl\rhen\r'` as the
+   list, `words` gives `cat dog`.
