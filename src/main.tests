@@ -1071,3 +1071,32 @@ test "a word that's named as the ring changes is looked up when the move is judg
     expect reply_to("ann", "board").contains("Ring: serpentowlcatsea\n")
   })
 }
+
+test "after a word that's on the ring twice is refused, wherever the ring starts" with scenarios {
+  with_default_server(() => {
+    start_game(["ann"])
+    _ = reply_to("ann", "add cat after 7 {each("serpentcat", "catserpent")}")
+    for prefix in ["", "try "] {
+      expect reply_to("ann", "{prefix}add toes after serpent oe")
+        == "Refused: serpent is on the ring more than once. Use a number.\n"
+    }
+
+    expect would_score("ann", "add owl after cat", 0)
+    expect_move("ann", "tighten serpent cat", 7, "serpentcat")
+  })
+}
+
+test "copies of a word count even if they overlap, or cross the join" with scenarios {
+  with_words("aba bab cat", () => {
+    start_game(["ann"])
+    expect_move("ann", "add bab after 3 b", 2, "abab")
+    for word in ["cat", "bab"] {
+      expect reply_to("ann", "add {word} after aba")
+        == "Refused: aba is on the ring more than once. Use a number.\n"
+    }
+
+    expect reply_to("ann", "add zzz after aba")
+      == "Refused: that word isn't on the host's list. Type words to see it.\n"
+    expect reply_to("ann", "add cat after 3").starts_with("ann adds cat, and scores 0.\n")
+  })
+}
