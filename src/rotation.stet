@@ -57,26 +57,21 @@ pub proof fn rotation_changes_no_verdict(
   }
 }
 
-// A word needs no renumbering. As a piece it has the same letters whichever copy is meant, but
-// after `after` it only points at the same letter if the ring has no other copy.
-spec fn is_same_request(a: Request, b: Request, letters: [u8], turn: Int) -> Bool {
+// Numbers are renumbered, and a word is typed the same wherever the ring starts.
+spec fn is_same_request(a: Request, b: Request, ring_size: Int, turn: Int) -> Bool {
   match a {
     :add(word, place, written) => {
       b is :add(other_word, other_place, other_written)
         and other_word == word
         and other_written == written
-        and is_same_place(place, other_place, letters.size, turn)
+        and is_same_place(place, other_place, ring_size, turn)
     }
-    :add_after(_, named, _) => b == a and every i in 0..letters.size {
-      every j in 0..i {
-        not (reads_at(letters, named.bytes, i) and reads_at(letters, named.bytes, j))
-      }
-    }
+    :add_after(_, _, _) => b == a
     :tighten(pieces) => {
       b is :tighten(others) and others.size == pieces.size and every i, piece in pieces {
         match piece {
           :numbered(span) =>
-            others[i] is :numbered(other) and is_same_span(span, other, letters.size, turn)
+            others[i] is :numbered(other) and is_same_span(span, other, ring_size, turn)
           :named(_) => others[i] == piece
         }
       }
@@ -95,7 +90,7 @@ pub proof fn rotation_changes_no_named_move(
 ) {
   require 0 <= turn < board.ring.size, every word in board.claimed { word.size > 0 }
   require turned.ring == rotated(board.ring, turn), turned.claimed == board.claimed
-  require is_same_request(request, turned_request, board.ring, turn)
+  require is_same_request(request, turned_request, board.ring.size, turn)
   claim match board.look_up(request) {
     :found(move) => turned.look_up(turned_request) is :found(turned_move)
       and turned.judge(turned_move, limit, history) == board.judge(move, limit, history)
@@ -116,6 +111,36 @@ pub proof fn rotation_changes_no_named_move(
     }
 
     rotation_changes_no_verdict(board, turned, turn, move, turned_move, limit, history)
+  }
+}
+
+// `add WORD` has no number to change, so it's the very same move on both rings. It leaves each as
+// it was, so that's all that differs in the verdict.
+pub proof fn rotation_changes_no_bare_add(
+  board: Board,
+  turned: Board,
+  turn: Int,
+  word: Text,
+  limit: Int,
+  history: History,
+) {
+  require 0 <= turn < board.ring.size
+  require turned.ring == rotated(board.ring, turn), turned.claimed == board.claimed
+
+  spec move = Move.add(word, :after(1), "")
+  claim match board.judge(move, limit, history) {
+    :legal(_, score) => turned.judge(move, limit, history) is :legal(_, other) and other == score
+    :refused(reason) => turned.judge(move, limit, history) == :refused(reason)
+  }
+
+  prove every text: Text {
+    is_readable(board.proposed(move), text.bytes) == is_readable(board.ring, text.bytes)
+      and is_readable(turned.proposed(move), text.bytes) == is_readable(board.ring, text.bytes)
+      and is_readable(turned.ring, text.bytes) == is_readable(board.ring, text.bytes)
+  } by {
+    ring.rotation_keeps_words(board.ring, 1, text.bytes)
+    ring.rotation_keeps_words(turned.ring, 1, text.bytes)
+    ring.rotation_keeps_words(board.ring, turn, text.bytes)
   }
 }
 
