@@ -1,15 +1,13 @@
 # Notes
 
 ## Open questions about the spec
-- Should `after WORD` be refused when the word is on the ring more than once? Today it means the
-  copy that `Claimed:` shows, as the ticket says, and which copy that is depends on where the
-  numbering starts. Rule 3 is taken to be about the numbered move that the word stands for.
+None.
 
 ## Rules that must always hold
 1. Every claimed word stays readable clockwise, even one that crosses the join.
 2. A move that would lose words is refused, and I'm told exactly which ones. A refused move changes
    nothing, and it's still my turn.
-3. Rotating the ring never changes whether my move is legal, or what it scores.
+3. Rotating the ring never changes whether my move is legal, or what it scores, however I type it.
 4. I score the letters that I saved. A word that was already there earns nothing for its overlap,
    and padding the ring costs what taking the padding out saves. Nobody can farm points by loosening
    the ring and tightening it again: while nobody else moves, moves of mine that bring the ring back
@@ -54,6 +52,8 @@
 - Naming a word that isn't claimed in this game gives `Refused: pen isn't a claimed word.`, for the
   first such word that was typed. That comes after the refusals about the game, the turn and the
   host's list, and before all the others. Any run of letters from a to z counts as a word there.
+- Next comes `Refused: serpent is on the ring more than once. Use a number.`, for `after serpent`,
+  in `try` too. Copies that overlap or cross the join count.
 - The limit of 1,024 bytes is on the line as it's typed, and not on the numbers that it stands for.
 - A tightened ring's two ends aren't overlapped so far that its longest word wouldn't fit.
 - Everyone in the room at `start` plays, in the order that they came, and each game the next of them

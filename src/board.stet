@@ -3,7 +3,9 @@ part naming, rotation, untouched
 
 import ./history { History }
 import ./move { Move, Piece, Place, Request, Span, inside, outside }
-import ./ring { can_read, chained, closed, is_readable, onward, reads_at, rotate, rotated }
+import ./ring {
+  can_read, chained, closed, is_readable, is_repeated, onward, reads_at, rotate, rotated,
+}
 
 pub type Board { pub readonly ring: List<u8>, pub readonly claimed: List<Text> }
   // Every claimed word stays readable.

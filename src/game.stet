@@ -105,6 +105,7 @@ pub type Refusal =
   | not_your_turn
   | not_on_list
   | not_claimed(word: Text)
+  | repeated(word: Text)
   | illegal(board.Refusal)
 
 // Those of `names` that are in `computers` are played by the computer.
@@ -224,26 +225,25 @@ spec fn Game.adds_unlisted_word(self, request: Request) -> Bool {
 pub fn Game.move_for(self, request: Request) -> Move fails Refusal {
   claim match @board.look_up(request) {
     :found(move) => succeeds and result == move
-    :unclaimed(named) => fails given and match given {
-      :game_over => @is_over()
-      :not_on_list => not @is_over() and @adds_unlisted_word(request)
-      :not_claimed(word) => word == named and not @is_over() and not @adds_unlisted_word(request)
-      else => false
-    }
+    _ if @is_over() => fails :game_over
+    _ if @adds_unlisted_word(request) => fails :not_on_list
+    :unclaimed(named) => fails given and given == :not_claimed(named)
+    :repeated(named) => fails given and given == :repeated(named)
   }
 
-  match @board.look_up(request) {
-    :found(move) => move
-    :unclaimed(named) => {
-      // There's no move to judge, but these two refusals still come first.
-      if @is_over() { fail Refusal.game_over }
-      if request is :add_after(word, _, _) and not @setup.words.all.has(word) {
-        fail Refusal.not_on_list
-      }
-
-      fail Refusal.not_claimed(named)
-    }
+  refusal: Refusal = match @board.look_up(request) {
+    :found(move) => return move
+    :unclaimed(named) => :not_claimed(named)
+    :repeated(named) => :repeated(named)
   }
+
+  // There's no move to judge, but these two refusals still come first.
+  if @is_over() { fail Refusal.game_over }
+  if request is :add_after(word, _, _) and not @setup.words.all.has(word) {
+    fail Refusal.not_on_list
+  }
+
+  fail refusal
 }
 
 // Makes the move, ends the turn, and returns the move's score.

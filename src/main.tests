@@ -1045,12 +1045,15 @@ test "someone who can't move is told that, whatever they name" with scenarios {
   })
 }
 
-test "a word that's on the ring twice means the copy that's shown" with scenarios {
+test "a word that's on the ring twice is shown at its first copy, whose number works"
+    with scenarios {
   with_words("stone one cat", () => {
     start_game(["ann"])
     expect reply_to("ann", "add one after stone")
       .contains("Ring: stoneone\nClaimed: stone 1-5, one 3-5\n")
-    expect_move("ann", "add cat after one", 0, "stonecatone")
+    expect reply_to("ann", "add cat after one")
+      == "Refused: one is on the ring more than once. Use a number.\n"
+    expect_move("ann", "add cat after 5", 0, "stonecatone")
   })
 }
 

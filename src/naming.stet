@@ -1,7 +1,7 @@
 // Turns the claimed words that a player names into the numbers that they stand for.
 part of board
 
-pub type Lookup = found(Move) | unclaimed(word: Text)
+pub type Lookup = found(Move) | unclaimed(word: Text) | repeated(word: Text)
 
 // The span has just the word's letters, and no copy of the word starts at a lower number.
 spec fn Board.is_place_of(self, word: Str, span: Span) -> Bool {
@@ -35,12 +35,22 @@ pub fn Board.look_up(self, request: Request) -> Lookup {
   claim if result is :found(move) {
     match request {
       :add(word, place, letters) => move == :add(word, place, letters)
-      :add_after(word, named, letters) =>
-        @claimed.has(named) and move == :add(word, :after(@place_of(named).last), letters)
+      :add_after(word, named, letters) => @claimed.has(named)
+        and not is_repeated(@ring, named.bytes)
+        and move == :add(word, :after(@place_of(named).last), letters)
       :tighten(pieces) => move is :tighten(spans)
         and spans.size == pieces.size
         and every i, piece in pieces { @knows(piece) and spans[i] == @span_for(piece) }
     }
+  }
+
+  // After `after`, a word with several copies is refused, since which is first depends on where the
+  // ring starts. As a piece, they all have the same letters.
+  claim if result is :repeated(word) {
+    request is :add_after(_, named, _)
+      and named == word
+      and @claimed.has(word)
+      and is_repeated(@ring, word.bytes)
   }
 
   // Otherwise, it gives the first word that was named and isn't claimed.
@@ -58,6 +68,7 @@ pub fn Board.look_up(self, request: Request) -> Lookup {
     :add(word, place, letters) => :found(:add(word, place, letters))
     :add_after(word, named, letters) => {
       if not @claimed.has(named) { return :unclaimed(named) }
+      if ring.can_read_twice(@ring, named.bytes) { return :repeated(named) }
       :found(:add(word, :after(@place_of(named).last), letters))
     }
     :tighten(pieces) => {

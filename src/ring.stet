@@ -49,6 +49,24 @@ pub fn can_read(ring: [u8], word: [u8]) -> Bool {
   find(ring, word) is not none
 }
 
+// The word can be read from two places. Those copies may overlap, or cross the join.
+pub spec fn is_repeated(ring: [u8], word: [u8]) -> Bool {
+  any second in 0..ring.size {
+    any first in 0..second { reads_at(ring, word, first) and reads_at(ring, word, second) }
+  }
+}
+
+pub fn can_read_twice(ring: [u8], word: [u8]) -> Bool {
+  claim result == is_repeated(ring, word)
+
+  first = find(ring, word) else return false
+  for start in first + 1..ring.size {
+    if spells(ring, word, start) { return true }
+  }
+
+  false
+}
+
 // Everything of 1 to `max_size` letters that can be read.
 pub fn stretches(ring: [u8], max_size: Size) -> Set<List<u8>> {
   claim every word: List<u8> {
@@ -105,6 +123,22 @@ pub proof fn rotation_keeps_words(ring: [u8], turn: Int, word: [u8]) {
     if reads_at(turned, word, start) { is_readable(ring, word) }
   } by {
     prove reads_at(ring, word, onward(ring.size, start, turn))
+  }
+}
+
+// Nor to whether a word is there more than once.
+pub proof fn rotation_keeps_repeats(ring: [u8], turn: Int, word: [u8]) {
+  require 0 <= turn <= ring.size
+  claim is_repeated(rotated(ring, turn), word) == is_repeated(ring, word)
+
+  turned = rotated(ring, turn)
+  prove every start in 0..ring.size {
+    reads_at(ring, word, start)
+      == reads_at(turned, word, onward(ring.size, start, ring.size - turn))
+  }
+
+  prove every start in 0..ring.size {
+    reads_at(turned, word, start) == reads_at(ring, word, onward(ring.size, start, turn))
   }
 }
 

@@ -124,6 +124,10 @@ fn Model.place(self, word: Str) -> (Int, Int)? {
   (start + 1, (start + word.size - 1) % @ring.size + 1)
 }
 
+fn Model.copies(self, word: Str) -> Int {
+  List.filled_by(@ring.size, at => @from_after(at + 1)).count(turned => turned.starts_with(word))
+}
+
 // A word to name, which is usually a claimed one.
 fn Model.draw_name(self, edit rng: random.Rng) -> Text {
   if rng.below(5) == 0 { return model_words[rng.below(model_words.size)] }
@@ -206,6 +210,10 @@ fn Model.draw_tighten(self, edit rng: random.Rng) -> Proposal {
 fn Model.judge(self, name: Str, proposal: Proposal, limit: Int) -> Outcome {
   for word in proposal.named {
     if not @claimed.has(word) { return :refused("{word} isn't a claimed word.") }
+  }
+
+  if proposal.word is not none and proposal.named is [anchor] and @copies(anchor) > 1 {
+    return :refused("{anchor} is on the ring more than once. Use a number.")
   }
 
   if not proposal.is_short {

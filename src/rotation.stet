@@ -95,6 +95,11 @@ pub proof fn rotation_changes_no_named_move(
     :found(move) => turned.look_up(turned_request) is :found(turned_move)
       and turned.judge(turned_move, limit, history) == board.judge(move, limit, history)
     :unclaimed(word) => turned.look_up(turned_request) == :unclaimed(word)
+    :repeated(word) => turned.look_up(turned_request) == :repeated(word)
+  }
+
+  if request is :add_after(_, named, _) {
+    ring.rotation_keeps_repeats(board.ring, turn, named.bytes)
   }
 
   :found(move) = board.look_up(request) else return

@@ -27,7 +27,8 @@ pub const help: Str = """
                        The ring serpentcattrust becomes serpentrustcat, and saves 1.
     pass
   A claimed word may stand for the numbers shown beside it, in two places:
-    add cat after serpent        after its last letter, like add cat after 7
+    add cat after serpent        after its last letter, like add cat after 7,
+                                 unless it's on the ring more than once
     tighten serpent trust cat    as a piece. Words and numbered pieces may be mixed.
   Between games:
     invite rex hard    bring in a computer player: easy, medium (the default) or hard.
@@ -183,6 +184,7 @@ pub fn refusal(reason: game.Refusal) -> Text {
     :not_your_turn => "it isn't your turn."
     :not_on_list => "that word isn't on the host's list. Type words to see it."
     :not_claimed(word) => "{word} isn't a claimed word."
+    :repeated(word) => "{word} is on the ring more than once. Use a number."
     :illegal(:no_such_position) => "the ring has no letter with that number."
     :illegal(:stretch_too_long) => {
       "a move may replace up to {max_replaced} letters, and write up to {max_written}."
