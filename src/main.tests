@@ -1103,3 +1103,94 @@ test "copies of a word count even if they overlap, or cross the join" with scena
     expect reply_to("ann", "add cat after 3").starts_with("ann adds cat, and scores 0.\n")
   })
 }
+
+fn lost_connection(name: Str) -> Text {
+  "{name} has lost the connection, and has 20 seconds to come back.\n"
+}
+
+// ann is ahead, and it's her turn as a round begins.
+fn start_with_ann_ahead() {
+  start_game(["ann", "bob"])
+  _ = reply_to("ann", "add trust 7")
+  _ = reply_to("bob", "pass")
+  _ = receive("ann")
+}
+
+test "a player whose connection drops for a moment keeps their turn" with scenarios {
+  with_default_server(() => {
+    start_with_ann_ahead()
+    is_own_turn = each(true, false)
+    if is_own_turn { _ = send("ann", "pass\n") }
+    close("bob")
+    expect receive("ann") == lost_connection("bob")
+    if not is_own_turn { expect send("ann", "pass\n").ends_with("It's bob's turn.\n") }
+    expect send("ann", "who\n") == "Here: ann, bob\n"
+
+    wait(2s)
+    welcome = send("bob", "bob\n")
+    expect welcome.starts_with("{greeting}Welcome, bob. Type help for the rules.\n\nRound 2.")
+    expect welcome.ends_with("Scores: ann 1, bob 0\nIt's bob's turn.\n")
+    expect receive("ann") == "bob is here.\n"
+    expect send("other", "bob\n") == "{greeting}That name is taken. Try another.\n"
+
+    wait(30s)
+    expect send("bob", "add stem 10-11\n").starts_with("bob adds stem, and scores 2.\n")
+  })
+}
+
+test "a player who stays away leaves after 20 seconds, and one who quits at once" with scenarios {
+  with_default_server(() => {
+    start_with_ann_ahead()
+    _ = send("ann", "pass\n")
+    if each(true, false) {
+      wait(250ms * each(0..4))
+      close("bob")
+      wait(19.7s)
+      expect receive("ann") == lost_connection("bob")
+      wait(1.5s)
+    } else {
+      _ = write_bytes("bob", "quit\n", 0s)
+    }
+
+    news = write_bytes("ann", "", 300ms).bytes().utf8_lossy()
+    expect news.starts_with("bob has left.\nbob's turn is skipped.\n")
+    expect news.contains("Game over: a whole round went by without a move. ann wins!")
+    expect send("ann", "who\n") == "Here: ann\n"
+  })
+}
+
+test "dropping and coming back doesn't change when a turn runs out" with scenarios {
+  with_turn_time(3s, () => {
+    start_game(["ann", "bob", "cy"])
+    _ = write_bytes("ann", "pass\n", 0s)
+    for _ in 0..3 {
+      close("bob")
+      wait(400ms)
+      _ = write_bytes("bob", "bob\n", 0s)
+      wait(500ms)
+    }
+
+    expect receive("cy")
+      .ends_with("bob's turn.\n{"{lost_connection("bob")}bob is here.\n".repeat(3)}")
+    close("bob")
+    wait(1.3s)
+    news = receive("cy")
+    expect news.starts_with("{lost_connection("bob")}bob ran out of time")
+    expect news.ends_with("Scores: ann 0, bob 0 (away), cy 0\nIt's cy's turn.\n")
+  })
+}
+
+test "a game against the computer waits 20 seconds for its only person" with scenarios {
+  with_default_server(() => {
+    start_with_rex()
+    close("ann")
+    wait(2s)
+    expect send("ann", "ann\n").ends_with("It's ann's turn.\n")
+    expect send("ann", "who\n") == "Here: ann, rex (computer)\n"
+
+    close("ann")
+    wait(25s)
+    expect send("cy", "cy\n").contains("Game over: all the players are away.")
+    expect send("cy", "who\n") == "Here: cy\n"
+  })
+}
