@@ -1,5 +1,6 @@
 // These tests run the real main on a simulated network and clock, so a wait takes no time and a
 // race can be repeated.
+import random
 import tasks
 import server/scenarios { checkpoint, close, send_sigterm, wait, write_bytes }
 
@@ -1193,4 +1194,52 @@ test "a game against the computer waits 20 seconds for its only person" with sce
     expect send("cy", "cy\n").contains("Game over: all the players are away.")
     expect send("cy", "who\n") == "Here: cy\n"
   })
+}
+
+fn wait_until(ms: Int) { wait(Duration.from_ms(ms - scenarios.now())) }
+
+// Plays at random, and returns the board that each step's player sees. Now and then one falls
+// silent for up to 19 seconds, and then looks at the board. With `drops`, they're disconnected
+// meanwhile, and see it by giving their name.
+fn boards_seen(seed: u32, drops: Bool) -> List<Text> {
+  var rng = random.new(seed), boards = List<Text>(), silent_since = Map<Text, Int>()
+  names = ["ann", "bob", "cy"].first_items(1 + rng.below(3)).map(name => "{name}")
+  lines = ["pass", "add cat after serpent", "add pen", "add owl after serpent", "add trust 7"]
+  with_turn_time([3s, 10s, 3m][rng.below(3)], () => {
+    enter(names)
+    _ = send("ann", if rng.below(2) == 0 { "invite rex\nstart\n" } else { "start\n" })
+    if rng.below(2) == 0 { enter(["dee"]) }
+
+    // Steps come at the same times in both runs, and never just as the clock is checked.
+    began = scenarios.now()
+    for step in 0..25 {
+      drawn = names[rng.below(names.size)]
+      name = names.first_where(name => silent_since.get(name) == step - 5) else drawn
+      was_silent = silent_since.swap_remove(name) is not none
+      at = began + 3800 * (step + 1) + 50
+      wait_until(at - 200)
+      _ = write_bytes(name, "", 10ms)  // This drops what they've been sent so far.
+      wait_until(at)
+      reply = send(name, if was_silent and drops { "{name}\n" } else { "board\n" })
+      board = reply.cut_text("Round ").1 else panic("no board is shown")
+      boards.push(board)
+
+      if board.contains("Game over") {
+        _ = send(name, "start\n")
+      } else if rng.below(2) == 0 {
+        _ = send(name, "{lines[rng.below(lines.size)]}\n")
+      } else {
+        silent_since[name] = step
+        if drops { close(name) }
+      }
+    }
+  })
+
+  boards
+}
+
+test "a game goes just the same whether its players drop for a while or only fall silent" (
+  seed: u32,
+) with scenarios {
+  expect boards_seen(seed, drops: true) == boards_seen(seed, drops: false)
 }
