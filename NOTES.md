@@ -15,15 +15,19 @@ None.
 5. The allowed length shrinks each round, and no move takes the ring past it.
 6. Only the player whose turn it is can move, and only a word from the host's list can be claimed,
    once.
-7. A player who leaves, falls silent or stops reading can't hold up the rest of us.
+7. A player who leaves, falls silent or stops reading can't hold up the rest of us, beyond their
+   turn's clock and the 20 seconds that a lost connection is given.
 8. The room's limit of 32 never shuts a player out of their own game, and is never exceeded.
 9. A computer player gets no favours. Each of its moves is one that I could have typed in its seat,
    for the same score, and it only moves in its own turn.
 10. A computer player never overlooks a plain move within its level that would score more.
-11. Computer players never hold people up, or keep a game going without them.
+11. Computer players never hold people up, or keep a game going without them, beyond those 20
+    seconds.
 12. Naming a word gains me nothing. Each move that I make that way is one that I could have made
     with numbers, for the same score.
 13. A move that's typed with numbers alone is judged by just those numbers.
+14. A dropped connection that's back within 20 seconds costs me only the time that it was gone, and
+    never buys me more time.
 
 ## Other rules that a player would notice
 - The host is whoever starts the server. It has one room, with one game at a time.
@@ -59,15 +63,20 @@ None.
 - Everyone in the room at `start` plays, in the order that they came, and each game the next of them
   goes first. If the last game's first player has left, it's the next in that game who's still here.
   Someone who comes later watches. A tie is shared.
-- A player who disconnects is skipped, and keeps their seat and score for whoever next gives that
-  name, with no code or password.
+- A connection is lost however it ends, other than by `quit`, and so also when the server closes it.
+  If it's a player's in a game under way, the others see `bob has lost the connection, and has 20
+  seconds to come back.`, and then `bob is here.`, or `bob has left.` within 2 seconds of that time.
+  He isn't sent what he missed. Each new drop has its own 20 seconds.
+- He counts as here for those 20 seconds even if the game ends meanwhile, so `start` seats him, and
+  no computer player can take his name.
+- A player who has left is skipped, and keeps their seat and score for whoever next gives that name.
 - Once every person who's playing is away, the game is over, even in a computer player's turn, and
   whoever is watching. A move that it was working out is never made.
 - Until the game ends, the place of each player who has left, by `quit` too, counts among the room's
   32. Only that player's name can take it. Anyone else who would need it is told that the room is
   full.
-- A player who runs out of time is skipped until they type a command, which a mistyped line isn't.
-  The clock doesn't run for someone who's the only person in the room.
+- A player who runs out of time is skipped until they type a command, which a mistyped line isn't,
+  or connect again. The clock doesn't run for someone who's the only person in the room.
 - Case doesn't matter. A name is 1 to 16 letters or digits, and anything else closes the connection.
   After the name, a mistyped command is only explained.
 - The room holds 32, counting computer players. A connection is closed after a line of over 1,024

@@ -130,7 +130,7 @@ test "a latecomer watches, and a player who drops out gets their seat back" with
     expect send("cy", "pass\n").starts_with("Refused: you're watching")
 
     close("ann")
-    wait(1s)
+    wait(22s)
     expect receive("bob").ends_with("Scores: ann 0 (away), bob 0\nIt's bob's turn.\n")
     expect send("ann", "ann\n").ends_with("Scores: ann 0, bob 0\nIt's bob's turn.\n")
   })
@@ -365,6 +365,8 @@ test "a player who stops reading in their own turn is dropped, and the turn move
 
     // That's well before the turn's three minutes are up.
     wait(20s)
+    expect receive("bob") == lost_connection("deaf")
+    wait(15s)
     news = receive("bob")
     expect news.starts_with("deaf has left.\ndeaf's turn is skipped.\n")
     expect news.ends_with("Scores: deaf 0 (away), bob 0\nIt's bob's turn.\n")
@@ -376,7 +378,7 @@ test "a player keeps their score while they're gone" with scenarios {
     start_game(["ann", "bob"])
     _ = send("ann", "add toes 7-1\n")
     close("ann")
-    wait(1s)
+    wait(22s)
     expect send("bob", "add pen\n").ends_with("Scores: ann 2 (away), bob 0\nIt's bob's turn.\n")
     expect send("ann", "ann\n").ends_with("Scores: ann 2, bob 0\nIt's bob's turn.\n")
   })
@@ -619,7 +621,7 @@ test "a word stays broken up when its player disconnects, but not in the next ga
     start_game(["ann", "bob"])
     _ = send("ann", "add cat after 5\n")
     close("ann")
-    wait(1s)
+    wait(each(1s, 22s))
     enter(["ann"])
     expect would_score("ann", "add nest 4-5", -2)
 
@@ -659,14 +661,14 @@ test "a player who drops out gets back in, however many have come to watch" with
     start_game(["ann", "bob", "cy"])
     expect reply_to("ann", "add next 4-5").starts_with("ann adds next, and scores 2.\n")
     close("ann")
-    wait(1s)
+    wait(22s)
     for name in watchers(29) { enter([name]) }
     expect send("late", "late\n") == room_is_full
     expect send("ann", "ann\n").contains("Scores: ann 2, bob 0, cy 0\n")
 
     // The place is only kept until the game ends.
     close("ann")
-    wait(1s)
+    wait(22s)
     for name in ["bob", "cy", "bob"] { _ = send(name, "pass\n") }
     expect reply_to("cy", "pass").contains("Game over")
     expect send("late-again", "late\n").contains("Welcome, late.")
@@ -889,11 +891,11 @@ test "a game goes on while one of its people is here, and no longer" with scenar
     enter(["ann", "bob"])
     _ = send("ann", "invite rex\nstart\n")
     close("ann")
-    wait(1s)
+    wait(22s)
     news = reply_to("bob", "pass")
     expect news.contains("rex plays: ") and news.ends_with("It's bob's turn.\n")
     close("bob")
-    wait(1s)
+    wait(22s)
     expect send("cy", "cy\n").contains("Game over: all the players are away.")
     expect reply_to("cy", "who") == "Here: cy\n"
   })
@@ -1242,4 +1244,59 @@ test "a game goes just the same whether its players drop for a while or only fal
   seed: u32,
 ) with scenarios {
   expect boards_seen(seed, drops: true) == boards_seen(seed, drops: false)
+}
+
+test "a watcher who drops, or a player who quits and drops, leaves at once" with scenarios {
+  with_default_server(() => {
+    start_game(["ann", "bob"])
+    enter(["cy"])
+    _ = receive("ann")
+    close("cy")
+    expect receive("ann") == "cy has left.\n"
+    _ = write_bytes("bob", "quit\n", 0s)
+    close("bob")
+    expect receive("ann") == "bob has left.\n"
+  })
+}
+
+test "a player who has lost the connection still counts as here when the game ends" with scenarios {
+  with_default_server(() => {
+    start_game(["ann", "bob"])
+    _ = send("ann", "pass\n")
+    close("ann")
+    wait(10s)
+    expect reply_to("bob", "pass").contains("Game over")
+    expect send("bob", "invite ann\n") == "Refused: that name is taken.\n"
+    expect send("bob", "start\n").ends_with("Scores: bob 0, ann 0\nIt's bob's turn.\n")
+
+    // The new game gives her no more time.
+    wait(11s)
+    expect receive("bob") == "ann has left.\n"
+  })
+}
+
+test "a player who ran out of time while disconnected is skipped until they're back"
+    with scenarios {
+  with_turn_time(10s, () => {
+    start_game(["ann", "bob"])
+    close("ann")
+    wait(12s)
+    expect receive("bob").ends_with("Scores: ann 0 (away), bob 0\nIt's bob's turn.\n")
+    expect send("ann", "ann\n").ends_with("Scores: ann 0, bob 0\nIt's bob's turn.\n")
+  })
+}
+
+test "when clients race the 20 seconds for a player's name, one of them gets the seat"
+    with scenarios {
+  with_default_server(() => {
+    start_game(["ann", "bob"])
+    close("bob")
+    wait(19.5s + 500ms * each(0..4))
+    replies = simulate(only: [], () => tasks.map_index(2, i => send("client-{i}", "bob\n")))
+    expect replies.count(reply => reply.contains("Welcome")) == 1
+    wait(5s)
+    expect receive("ann").ends_with("bob is here.\n")
+    expect send("ann", "who\n") == "Here: ann, bob\n"
+    expect send("ann", "pass\n").ends_with("Scores: ann 0, bob 0\nIt's bob's turn.\n")
+  })
 }

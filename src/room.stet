@@ -13,6 +13,7 @@ import ./view
 pub const max_members = 32
 const max_computers = 4
 const max_outbox_size = 256 << 10  // A member who falls further behind than this is disconnected.
+const time_to_come_back = 20s      // for a player whose connection is lost
 const clock_tick = 1s
 const output_added = tasks.Notify.new()
 const turn_changed = tasks.Notify.new()
@@ -33,6 +34,9 @@ pub type Room {
   game: Game? = none,                       // the latest, which may be over
   games_started: Size = 0,
   turn_deadline: MonotonicTime? = none,
+  // Those of `names` who have lost their connection, earliest first, and when they leave unless
+  // they're back. Until then, nothing but `enter` tells them from someone who's only silent.
+  return_deadlines: Map<Text, MonotonicTime> = Map(),
 }
   // This isn't claimed of every Room, since the private methods each do only part of a change.
   claim every pub method {
@@ -73,6 +77,7 @@ spec fn Room.is_in_order(self) -> Bool {
       every player in current.players { player.level == @computers.get(player.name) }
     })
     and @is_timed_fairly()
+    and (every name, _ in @return_deadlines { @names.has(name) and not @computers.has(name) })
 }
 
 // A turn is timed just when it's a person's, and there's another person to keep waiting.
@@ -144,6 +149,15 @@ spec fn Room.has_marked(self, before: Room, name: Str, is_away: Bool) -> Bool {
         is_named = player.name == name and player.level is none
         player.is_away == if is_named { is_away } else { was.players[seat].is_away }
       }
+  }
+}
+
+// Everyone else who had lost their connection has as long to come back as they had.
+spec fn Room.waits_as_before_except_for(self, before: Room, name: Str) -> Bool {
+  every other: Text {
+    if other != name {
+      @return_deadlines.get(other) == before.return_deadlines.get(other)
+    }
   }
 }
 
@@ -232,9 +246,17 @@ pub type Entry = entered | name_taken | room_full
 
 pub fn Room.enter(edit self, edit tx: Tx, name: Str) -> Entry {
   claim (result == :entered)
-    == (not (old @names).has(name)
-      and ((old self).seated().has(name) or places_taken(old @names, (old self).seated()) < 32))
-  claim @names == if result == :entered { old @names + [name] } else { old @names }
+    == ((old @return_deadlines).has(name)
+      or (not (old @names).has(name)
+        and ((old self).seated().has(name) or places_taken(old @names, (old self).seated()) < 32)))
+  claim @names
+    == if result == :entered and not (old @return_deadlines).has(name) {
+      old @names + [name]
+    } else {
+      old @names
+    }
+
+  claim @waits_as_before_except_for(old self, name) and not @return_deadlines.has(name)
   claim identical(@computers, old @computers)
   claim @has_same_standing(old self) and @has_same_turn(old self)
   claim if result == :entered { @has_marked(old self, name, false) }
@@ -244,11 +266,20 @@ pub fn Room.enter(edit self, edit tx: Tx, name: Str) -> Entry {
     if was.names().has(name) { result != :room_full and @names.has(name) }
   }
 
-  if @names.has(name) { return :name_taken }
-  if not @has_place_for(name) { return :room_full }
+  // Coming back in time leaves the turn's clock as it was, whether or not it was running.
+  claim if (old self).is_in_order() and (old @return_deadlines).has(name) {
+    @turn_deadline == old @turn_deadline
+  }
+
+  is_expected = @return_deadlines.has(name)
+  if not is_expected {
+    if @names.has(name) { return :name_taken }
+    if not @has_place_for(name) { return :room_full }
+  }
+
   proof entering_takes_one_place(@names, @seated(), name)
   @tell_everyone(edit tx, "{name} is here.")
-  @names.push(name)
+  if is_expected { @stop_waiting_for(name) } else { @names.push(name) }
   @outboxes.put(name, Outbox {})
   @tell(edit tx, name, "Welcome, {name}. Type help for the rules.")
   @set_away(edit tx, name, false)
@@ -261,18 +292,53 @@ pub fn Room.enter(edit self, edit tx: Tx, name: Str) -> Entry {
 fn Room.has_place_for(self, name: Str) -> Bool {
   claim result == (@seated().has(name) or places_taken(@names, @seated()) < 32)
 
-  seated = if @game is some(current) and not current.is_over() {
+  seated = @seated_names()
+  seated.has(name) or @names.size + seated.count(other => not @names.has(other)) < max_members
+}
+
+fn Room.seated_names(self) -> List<Text> {
+  claim result == @seated()
+
+  if @game is some(current) and not current.is_over() {
     current.players.map(player => player.name)
   } else {
-    List<Text>()
+    []
+  }
+}
+
+// The connection has ended, other than by `quit`.
+pub fn Room.lose_connection(edit self, edit tx: Tx, name: Str, now: MonotonicTime) {
+  require @names.has(name), not @computers.has(name)
+
+  // A player in a game that's under way loses nothing yet. Anyone else leaves.
+  claim if (old self).seated().has(name) {
+    @return_deadlines.get(name) == now + 20s and identical(self, Room {
+      ..old self,
+      outboxes: @outboxes,
+      return_deadlines: @return_deadlines,
+    })
+  } else {
+    not @names.has(name) and @has_same_standing(old self)
   }
 
-  seated.has(name) or @names.size + seated.count(other => not @names.has(other)) < max_members
+  claim @waits_as_before_except_for(old self, name)
+
+  if not @seated_names().has(name) { return @leave(edit tx, name) }
+  @return_deadlines[name] = now + time_to_come_back
+  @tell_everyone(
+    edit tx,
+    "{name} has lost the connection, and has {time_to_come_back.seconds()} seconds to come back.",
+  )
+}
+
+fn Room.stop_waiting_for(edit self, name: Str) {
+  @return_deadlines.retain((other, _) => other != name)
 }
 
 pub fn Room.leave(edit self, edit tx: Tx, name: Str) {
   require not @computers.has(name)
   claim not @names.has(name) and @has_same_standing(old self)
+  claim @waits_as_before_except_for(old self, name) and not @return_deadlines.has(name)
 
   // The computer players go with the last person.
   claim if any other in old @names { other != name and not (old @computers).has(other) } {
@@ -292,6 +358,7 @@ pub fn Room.leave(edit self, edit tx: Tx, name: Str) {
 
   proof leaving_takes_no_place(@names, @seated(), name)
   @names.retain(other => other != name)
+  @stop_waiting_for(name)
   @outboxes.remove(name)
   @tell_everyone(edit tx, "{name} has left.")
   @set_away(edit tx, name, true)
@@ -306,6 +373,7 @@ pub fn Room.leave(edit self, edit tx: Tx, name: Str) {
 pub fn Room.obey(edit self, edit tx: Tx, name: Str, command: Command) {
   require @names.has(name), not @computers.has(name)
   claim @has_marked(old self, name, false)
+  claim identical(@return_deadlines, old @return_deadlines)
 
   // A legal move or pass is made. Nothing else that anyone types changes a game that's under way,
   // or buys more time.
@@ -351,10 +419,7 @@ pub fn Room.obey(edit self, edit tx: Tx, name: Str, command: Command) {
       :invite(guest, level) => @invite(edit tx, guest, level)
       :dismiss(guest) => @dismiss(edit tx, guest)
       :who => @tell(edit tx, name, view.who(@names, @computers))
-      :quit => {
-        @tell(edit tx, name, "Goodbye.")
-        @outboxes.at_to_edit(name).is_last = true
-      }
+      :quit => @tell(edit tx, name, "Goodbye.")  // Their connection then calls `leave`.
     }
   } catch e {
     reason = match e {
@@ -554,15 +619,44 @@ fn Room.end_late_turn(edit self, edit tx: Tx, now: MonotonicTime) {
   @announce(edit tx, "{name} ran out of time, and is skipped until they type a command.")
 }
 
+// Those who lost their connection and aren't back in time leave, and no other person does.
+fn Room.end_late_returns(edit self, edit tx: Tx, now: MonotonicTime) {
+  claim if (old self).is_in_order() { @is_in_order() }
+  claim @has_same_standing(old self)
+  claim every name in old @names {
+    if not (old @computers).has(name) {
+      @names.has(name)
+        == if (old @return_deadlines).get(name) is some(deadline) { now < deadline } else { true }
+    }
+  }
+
+  claim if every _, deadline in old @return_deadlines { now < deadline } {
+    identical(self, old self)
+  }
+
+  late = @return_deadlines.keys().filter(name => now >= @return_deadlines[name])
+  for at, name in late {
+    invariant if (old self).is_in_order() { @is_in_order() }
+    invariant @has_same_standing(old self)
+    invariant if at == 0 { identical(self, old self) }
+    invariant every other in old @names {
+      if not (old @computers).has(other) {
+        not @computers.has(other) and @names.has(other) == not late[..at].has(other)
+      }
+    }
+
+    @leave(edit tx, name)
+  }
+}
+
 pub fn run_clock() {
   while tasks.sleep(clock_tick) is :woke {
-    tasks.isolated(
-      () => shared_state.change(
-        Shared,
-        (state, tx) => state.end_late_turn(edit tx, Clock.monotonic()),
-      )
-    ) catch why {
-      Log.line("a late turn couldn't be ended: {why}")
+    tasks.isolated(() => shared_state.change(Shared, (state, tx) => {
+      now = Clock.monotonic()
+      state.end_late_turn(edit tx, now)
+      state.end_late_returns(edit tx, now)
+    })) catch why {
+      Log.line("the deadlines couldn't be checked: {why}")
     }
   }
 }

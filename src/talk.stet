@@ -14,16 +14,33 @@ pub const options: listener.Options = listener.Options {
 }
 
 // However the connection ends, even in a panic, its Member is dropped, and that runs the cleanup.
-unique type Member { name: Text } cleanup leave(name)
+unique type Member { name: Text } cleanup lose_connection(name)
 
-fn leave(name: Str) {
-  shared_state.change(Shared, (state, tx) => state.leave(edit tx, name))
+fn lose_connection(name: Str) {
+  // allow(slow-guard): it looks for one name among at most 32
+  shared_state.change(
+    Shared,
+    (state, tx) => state.lose_connection(edit tx, name, Clock.monotonic()),
+  )
+}
+
+// Leaves at once, without waiting for the client to read anything. Returns what it's still to be
+// sent.
+fn leave(take member: Member) -> Text {
+  outbox = shared_state.change(Shared, (state, tx) => {
+    last = state.take_outbox(member.name)
+    state.leave(edit tx, member.name)
+    last
+  })
+
+  member.cancel_cleanup()
+  outbox.text
 }
 
 pub fn handle_connection(edit connection: listener.Connection) {
   connection.send("The Tightening Serpent. What's your name?\n")
   member = admit(edit connection) else return
-  name = member.name
+  name = copy member.name
   connection.idle_timeout = shared_state.read(Shared, state => state.max_silence())
   loop {
     outbox = shared_state.change(Shared, (state, _) => state.take_outbox(name))
@@ -45,6 +62,7 @@ pub fn handle_connection(edit connection: listener.Connection) {
 
     // allow(slow-guard): it looks for one name among at most 32
     shared_state.change(Shared, (state, tx) => state.obey(edit tx, name, order))
+    if order is :quit { return connection.send(leave(member)) }
   }
 }
 
