@@ -1300,3 +1300,25 @@ test "when clients race the 20 seconds for a player's name, one of them gets the
     expect send("ann", "pass\n").ends_with("Scores: ann 0, bob 0\nIt's bob's turn.\n")
   })
 }
+
+test "someone who invites and dismisses in a loop throws nobody out, and is always answered"
+    with scenarios {
+  with_default_server(() => {
+    enter(["ann", "bob"])
+    for _ in 0..10 {
+      replies = send("bob", "invite abcdefghijklmnop\ndismiss abcdefghijklmnop\n".repeat(500))
+      expect replies.count("is here") == 500 and replies.count("has left") == 500
+    }
+
+    expect send("ann", "who\n").ends_with("Here: ann, bob\n")
+  })
+}
+
+test "when 31 people come at once, whoever was alone is told of each" with scenarios {
+  with_default_server(() => {
+    enter(["ann"])
+    _ = tasks.map(watchers(31), name => send(name, "{name}\n"))
+    news = receive("ann")
+    expect news.count("\n") == 31 and watchers(31).all(name => news.contains("{name} is here.\n"))
+  })
+}
