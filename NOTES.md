@@ -28,6 +28,7 @@ None.
 13. A move that's typed with numbers alone is judged by just those numbers.
 14. A dropped connection that's back within 20 seconds costs me only the time that it was gone, and
     never buys me more time.
+15. Other people's coming and going never gets me disconnected while I read 50 KB a second.
 
 ## Other rules that a player would notice
 - The host is whoever starts the server. It has one room, with one game at a time.
@@ -81,6 +82,9 @@ None.
   After the name, a mistyped command is only explained.
 - The room holds 32, counting computer players. A connection is closed after a line of over 1,024
   bytes, or after falling 256 KB or a minute behind in reading.
+- Beyond 100 in any second, a member isn't sent every line that says someone is here, has left or
+  has lost the connection, computer players included. Each member has their own count. Nothing else
+  is left out, and whoever types `invite` or `dismiss` always gets its line.
 - A client may be silent for a minute until it has a name. After that it may be silent for two
   hours, or for as long as 32 turns can take if that's longer, even halfway through a line.
 - `words` shows the first 200 matches in the host's list, sorted.

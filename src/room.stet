@@ -2,6 +2,7 @@
 part places, thinking
 
 import cores
+import rate_limit { Bucket, BucketLimit }
 import shared_state { SharedState, Table, Tx, Visitor }
 import tasks
 import ./command { Command }
@@ -15,13 +16,21 @@ const max_computers = 4
 const max_outbox_size = 256 << 10  // A member who falls further behind than this is disconnected.
 const time_to_come_back = 20s      // for a player whose connection is lost
 const clock_tick = 1s
+
+// How many lines about coming and going one member is sent. That's under 8 KB a second.
+const visit_news_limit = BucketLimit { n: 100, per: 1s, burst: 100 }
+
 const output_added = tasks.Notify.new()
 const turn_changed = tasks.Notify.new()
 
 pub shared port Shared = SharedState<Room>
 
 // What a member has yet to be sent. If `is_last` is set, their connection ends after that.
-pub data Outbox { text: Text = "", is_last: Bool = false }
+pub type Outbox {
+  pub readonly text: Text = "",
+  pub readonly is_last: Bool = false,
+  visit_news: Bucket,  // what they have left of `visit_news_limit`
+}
 
 pub type TurnTime = Duration where it >= 1s
 
@@ -216,7 +225,8 @@ pub fn Room.has_output(self, name: Str) -> Bool { @outboxes.at(name).text != "" 
 pub fn Room.take_outbox(edit self, name: Str) -> Outbox {
   claim identical(self, Room { ..old self, outboxes: @outboxes })
 
-  replace(edit @outboxes.at_to_edit(name), Outbox {})
+  edit outbox = @outboxes.at_to_edit(name)
+  replace(edit outbox, Outbox { visit_news: outbox.visit_news })
 }
 
 pub fn Room.tell(edit self, edit tx: Tx, name: Str, message: Str) {
@@ -233,6 +243,20 @@ fn Room.tell_everyone(edit self, edit tx: Tx, message: Str) {
   claim identical(self, Room { ..old self, outboxes: @outboxes })
 
   for name in @people() { @tell(edit tx, name, message) }
+}
+
+// Announces that someone has come or gone. Anyone can cause these lines without end, so each member
+// only gets so many, apart from those that answer a command that they typed.
+fn Room.tell_of_visit(edit self, edit tx: Tx, message: Str, typed_by: Str? = none) {
+  claim identical(self, Room { ..old self, outboxes: @outboxes })
+
+  now = Clock.monotonic()
+  for name in @people() {
+    if name == typed_by
+        or @outboxes.at_to_edit(name).visit_news.try_take(visit_news_limit, now) is :allowed {
+      @tell(edit tx, name, message)
+    }
+  }
 }
 
 fn Room.people(self) -> List<Text> {
@@ -278,9 +302,9 @@ pub fn Room.enter(edit self, edit tx: Tx, name: Str) -> Entry {
   }
 
   proof entering_takes_one_place(@names, @seated(), name)
-  @tell_everyone(edit tx, "{name} is here.")
+  @tell_of_visit(edit tx, "{name} is here.")
   if is_expected { @stop_waiting_for(name) } else { @names.push(name) }
-  @outboxes.put(name, Outbox {})
+  @outboxes.put(name, Outbox { visit_news: Bucket.full(visit_news_limit, Clock.monotonic()) })
   @tell(edit tx, name, "Welcome, {name}. Type help for the rules.")
   @set_away(edit tx, name, false)
   @update_clock()
@@ -325,7 +349,7 @@ pub fn Room.lose_connection(edit self, edit tx: Tx, name: Str, now: MonotonicTim
 
   if not @seated_names().has(name) { return @leave(edit tx, name) }
   @return_deadlines[name] = now + time_to_come_back
-  @tell_everyone(
+  @tell_of_visit(
     edit tx,
     "{name} has lost the connection, and has {time_to_come_back.seconds()} seconds to come back.",
   )
@@ -360,7 +384,7 @@ pub fn Room.leave(edit self, edit tx: Tx, name: Str) {
   @names.retain(other => other != name)
   @stop_waiting_for(name)
   @outboxes.remove(name)
-  @tell_everyone(edit tx, "{name} has left.")
+  @tell_of_visit(edit tx, "{name} has left.")
   @set_away(edit tx, name, true)
   if @people().is_empty() {
     @names.clear()
@@ -416,8 +440,8 @@ pub fn Room.obey(edit self, edit tx: Tx, name: Str, command: Command) {
       :board => @show_board(edit tx, name)
       :words(containing) => @show_words(edit tx, name, containing)
       :help => @tell(edit tx, name, view.help)
-      :invite(guest, level) => @invite(edit tx, guest, level)
-      :dismiss(guest) => @dismiss(edit tx, guest)
+      :invite(guest, level) => @invite(edit tx, guest, level, typed_by: name)
+      :dismiss(guest) => @dismiss(edit tx, guest, typed_by: name)
       :who => @tell(edit tx, name, view.who(@names, @computers))
       :quit => @tell(edit tx, name, "Goodbye.")  // Their connection then calls `leave`.
     }
@@ -447,7 +471,7 @@ fn Room.check_between_games(self) {
   if @game is some(last) and not last.is_over() { fail GameUnderWay {} }
 }
 
-fn Room.invite(edit self, edit tx: Tx, name: Str, level: Level) {
+fn Room.invite(edit self, edit tx: Tx, name: Str, level: Level, typed_by: Str) {
   claim if (old self).is_in_order() and not (old @names).is_empty() { @is_in_order() }
 
   @check_between_games()
@@ -456,16 +480,16 @@ fn Room.invite(edit self, edit tx: Tx, name: Str, level: Level) {
   if not @has_place_for(name) { fail GuestRefusal.room_full }
   @names.push(name)
   @computers[name] = level
-  @tell_everyone(edit tx, "{name} is here, played by the computer ({level.name}).")
+  @tell_of_visit(edit tx, "{name} is here, played by the computer ({level.name}).", typed_by)
 }
 
-fn Room.dismiss(edit self, edit tx: Tx, name: Str) {
+fn Room.dismiss(edit self, edit tx: Tx, name: Str, typed_by: Str) {
   claim if (old self).is_in_order() { @is_in_order() }
 
   @check_between_games()
   if @computers.swap_remove(name) is none { fail GuestRefusal.no_such_computer }
   @names.retain(other => other != name)
-  @tell_everyone(edit tx, "{name} has left.")
+  @tell_of_visit(edit tx, "{name} has left.", typed_by)
 }
 
 // Everyone who's here plays, in the order that they came. Each game, the next of them goes first.
