@@ -1,0 +1,83 @@
+// Times a computer player on the built server, with lists of 300,000 words that nearly fit in many
+// places on the ring.
+import exec
+import io
+import net
+import settings
+
+const list_size = 300_000
+const letters = "abcdefghijklmnopqrstuvwxyz"
+
+fn main() {
+  for (run, level) in [(7, "medium"), (7, "hard"), (12, "medium"), (12, "hard")] {
+    start = "a".repeat(run)
+    news = turn_after(23, List.filled_by(list_size - 23, i => start + numeral(i, 4)), level)
+    if not news.contains("rex adds {start}bbbb,") { panic("rex missed its best move") }
+  }
+}
+
+// The number in base 24, written with the letters from b to y.
+fn numeral(number: Size, digits: Size) -> Text {
+  List.filled_by(digits, i => letters[1 + number / Int(24).pow(digits - 1 - i) % 24]).utf8_lossy()
+}
+
+// Has people chain `count` words like aaaaaaabaaaaaaa into a ring, and returns the news of rex's
+// turn after that. The list has those words, and then the others.
+fn turn_after(count: Size, others: [Text], level: Str) -> Text {
+  program = Env.get("PROGRAM") else panic("PROGRAM isn't set")
+  port = settings.port("PORT") else panic("PORT isn't set")
+  chain = List.filled_by(count, i => "aaaaaaa{numeral(i, 1)}aaaaaaa")
+  io.save("words.txt", (chain + others).join("\n"))
+  arguments: List<Text> = [
+    "--listen",
+    "127.0.0.1:{port}",
+    "--words",
+    "words.txt",
+    "--length",
+    "200",
+    "--shrink",
+    "1",
+  ]
+  :started(server) = exec.start(exec.any_program(program, arguments), exec.Start {
+    output: :pipe,
+    error: :inherit,
+  }) else panic("the server didn't start")
+
+  if Exec.stream(server, :output)?.next() is none { panic("the server didn't start") }
+
+  // The last word ends with the letters that the first begins with.
+  var moves = List<Text>()
+  for i in 1..count {
+    written = if i == count - 1 { chain[i][7..8] } else { chain[i][7..] }
+    moves.push("add {chain[i]} after {chain[i - 1]} {written}")
+  }
+
+  if moves.is_empty() { moves.push("pass") }
+  var clients = List<net.Conn>()
+  for i in 0..moves.size {
+    clients.push(net.connect("127.0.0.1", port))
+    _ = ask(clients[i], "p{i}", "Type start")
+  }
+
+  _ = ask(clients[0], "invite rex {level}\nstart", "It's p0's turn.")
+  for i in 0..moves.size - 1 { _ = ask(clients[i], moves[i], "It's p{i + 1}'s turn.") }
+  last = clients[moves.size - 1]
+  _ = ask(last, "who", "Here: ")
+
+  began = Clock.monotonic()
+  news = ask(last, moves[moves.size - 1], "It's p0's turn.")
+  if Clock.monotonic() - began > 5s { panic("rex took too long") }
+  _ = exec.stop(server, :term, 10s)
+  news
+}
+
+fn ask(client: net.Conn, lines: Str, expected: Str) -> Text {
+  client.add("{lines}\n".bytes)
+  var heard = List<u8>()
+  while not heard.contains(expected) {
+    heard.extend(client.next() else panic("the server hung up before an expected reply"))
+    if heard.contains("Refused") { panic("a move was refused") }
+  }
+
+  heard.utf8_lossy()
+}
