@@ -3,17 +3,42 @@
 import exec
 import io
 import net
+import random
 import settings
 
 const list_size = 300_000
 const letters = "abcdefghijklmnopqrstuvwxyz"
 
+// Which end of a word has letters that suit the ring.
+type Side = start | end | either | both
+
 fn main() {
+  var rng = random.new(1)
+  for count in [23, 8, 1] {
+    for side in Side.all {
+      others = List.filled_by(list_size - count, i => padded(edit rng, numeral(i, 4), side))
+      _ = turn_after(count, others, ["easy", "medium", "hard"][rng.below(3)])
+    }
+  }
+
   for (run, level) in [(7, "medium"), (7, "hard"), (12, "medium"), (12, "hard")] {
     start = "a".repeat(run)
     news = turn_after(23, List.filled_by(list_size - 23, i => start + numeral(i, 4)), level)
     if not news.contains("rex adds {start}bbbb,") { panic("rex missed its best move") }
   }
+}
+
+// Adds 7 to 12 a's.
+fn padded(edit rng: random.Rng, core: Str, side: Side) -> Text {
+  run = 7 + rng.below(6)
+  before = match side {
+    :start => run
+    :end => 0
+    :either => run * rng.below(2)
+    :both => rng.below(run + 1)
+  }
+
+  "a".repeat(before) + core + "a".repeat(run - before)
 }
 
 // The number in base 24, written with the letters from b to y.
@@ -66,7 +91,9 @@ fn turn_after(count: Size, others: [Text], level: Str) -> Text {
 
   began = Clock.monotonic()
   news = ask(last, moves[moves.size - 1], "It's p0's turn.")
-  if Clock.monotonic() - began > 5s { panic("rex took too long") }
+  took = Clock.monotonic() - began
+  Log.line("{took} as {level}, with {count} on the ring and words like {others[0]}")
+  if took > 5s { panic("rex took too long") }
   _ = exec.stop(server, :term, 10s)
   news
 }
