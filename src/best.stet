@@ -96,25 +96,58 @@ spec fn worth_of(game: Game, word: Str) -> Int {
   if was_there { 0 } else { word.size }
 }
 
+spec fn kind_of(game: Game, word: Str) -> Kind {
+  Kind { size: word.size, worth: worth_of(game, word) }
+}
+
+// These are places in the host's list, in order, and each has an unclaimed word of this kind.
+spec fn are_of_kind(game: Game, orders: [Size], kind: Kind) -> Bool {
+  (every i in 0..orders.size {
+    every j in 0..i { orders[j] < orders[i] }
+  })
+    and every order in orders {
+      game.setup.words.all.get(order) is some(word)
+        and not game.board.claimed.has(word)
+        and kind_of(game, word) == kind
+    }
+}
+
+spec fn Search.covers_at(self, order: Size, place: Place) -> Bool {
+  if @game.setup.words.all.get(order) is some(word) { @covers(:add(word, place, word), order) }
+}
+
+spec fn Search.covers_gap(self, orders: [Size], gap: Gap) -> Bool {
+  every order in orders { @covers_at(order, gap.place) }
+}
+
+spec fn Search.covers_writing(self, orders: [Size]) -> Bool {
+  every order in orders {
+    every place: Place { @covers_at(order, place) }
+  }
+}
+
 // So long as a word fits, its verdict only depends on how many letters it replaces.
+spec fn is_judged_by_size(game: Game, word: Str, place: Place, replaced: Int) -> Bool {
+  size = game.board.ring.size - replaced + word.size
+  is_legal(game, :add(word, place, word))
+      == (replaced <= 8
+        and fits(game.board, place, word.bytes)
+        and not game.board.claimed.has(word)
+        and (size <= game.progress.limit or size < game.board.ring.size))
+    and size_after(game, :add(word, place, word)) == size
+    and score_of(game, :add(word, place, word)) == worth_of(game, word) + replaced - word.size
+}
+
 proof fn writing_is_judged_by_size(game: Game, word: Text, place: Place, replaced: Int) {
   require word.size > 0, word.size <= 16, replaces(game.board.ring, place, replaced)
-
-  spec size = game.board.ring.size - replaced + word.size
-  claim is_legal(game, :add(word, place, word))
-    == (replaced <= 8
-      and fits(game.board, place, word.bytes)
-      and not game.board.claimed.has(word)
-      and (size <= game.progress.limit or size < game.board.ring.size))
-  claim size_after(game, :add(word, place, word)) == size
-  claim score_of(game, :add(word, place, word)) == worth_of(game, word) + replaced - word.size
+  claim is_judged_by_size(game, word, place, replaced)
 
   prove reads_at(word.bytes + outside(game.board.ring, place), word.bytes, 0)
 }
 
-proof fn Search.gaps_cover_place(self, gaps: Gaps, word: Text, order: Size, place: Place) {
-  require word.size > 0, word.size <= 16, gaps.are_for(@game.board)
-  require every gap in gaps.all {
+proof fn Search.gaps_cover_place(self, gaps: [Gap], word: Text, order: Size, place: Place) {
+  require word.size > 0, word.size <= 16, are_gaps_of(gaps, @game.board)
+  require every gap in gaps {
     if fits(@game.board, gap.place, word.bytes) { @covers(:add(word, gap.place, word), order) }
   }
 
@@ -123,7 +156,7 @@ proof fn Search.gaps_cover_place(self, gaps: Gaps, word: Text, order: Size, plac
   if is_legal(@game, :add(word, place, word)) {
     replaced = @game.board.ring.size - outside(@game.board.ring, place).size
     writing_is_judged_by_size(@game, word, place, replaced)
-    if gaps.all.first_where(
+    if gaps.first_where(
       gap => gap.replaced == replaced and fits(@game.board, gap.place, word.bytes)
     ) is some(gap) {
       writing_is_judged_by_size(@game, word, gap.place, replaced)

@@ -2,9 +2,10 @@
 part best
 
 import ./game { Game, Level }
-import ./gaps { Gap, Gaps, fits, mark, marked, replaces, stand_for_all }
+import ./gaps { Gap, are_gaps_of, fits, gaps_of, replaces }
 import ./move { Move, Place, Span, outside }
 import ./ring { can_read, is_readable, reads_at, stretches }
+import ./shelf { Shelf }
 import ./words { max_word_size }
 
 // Whether a player of this level would make a move with this score.
@@ -23,6 +24,10 @@ fn Rank.beats(self, other: Rank) -> Bool {
   if @ring_size != other.ring_size { return @ring_size < other.ring_size }
   @order < other.order
 }
+
+// Words of one kind score alike at any place that they fit. `worth` is what each scores, before the
+// ring's growth is taken off.
+data Kind { size: Size, worth: Size }
 
 data Choice { move: Move, rank: Rank }
 
@@ -64,10 +69,18 @@ fn Search.try_adds(edit self) {
   claimed = Set.of(@game.board.claimed)
   on_ring = stretches(@game.board.ring, max_word_size)
   broken_up = @game.current_player().history.all_broken_up(max_word_size)
-  gaps = Gaps(@game.board)
+  var kinds = Map<Kind, List<Size>>()
   for order, word in list.all {
     invariant @follows(old self)
-    invariant every done in 0..order { @covers_word(list.all[done], done) }
+    invariant every done in 0..order { @covers(:add(list.all[done], :after(1), ""), done) }
+    invariant every kind, orders in kinds {
+      are_of_kind(@game, orders, kind) and every done in orders { done < order }
+    }
+
+    invariant every done in 0..order {
+      claimed.has(list.all[done])
+        or (kinds.get(kind_of(@game, list.all[done])) is some(orders) and orders.has(done))
+    }
 
     if claimed.has(word) { continue }
     is_on_ring = on_ring.has(word.bytes)
@@ -78,12 +91,19 @@ fn Search.try_adds(edit self) {
       ring.rotation_keeps_words(@game.board.ring, 1, word.bytes)
     }
 
-    @try_writing(
-      word,
-      order,
-      if is_on_ring or broken_up.has(word.bytes) { 0 } else { word.size },
-      gaps,
-    )
+    worth = if is_on_ring or broken_up.has(word.bytes) { 0 } else { word.size }
+    kinds.get_or_insert(Kind { size: word.size, worth }, []).push(order)
+  }
+
+  gaps = gaps_of(@game.board)
+  spec sorted = self
+  for kind, orders in kinds {
+    invariant @follows(sorted)
+    invariant every done, theirs in kinds {
+      if not _rest.has(done) { @covers_writing(theirs) }
+    }
+
+    @try_writing(orders, kind, gaps)
   }
 }
 
@@ -96,31 +116,40 @@ fn Search.try_claiming(edit self, word: Str, order: Size) {
   }
 }
 
-// `worth` is what the word scores, before the ring's growth is taken off.
-fn Search.try_writing(edit self, word: Str, order: Size, worth: Size, gaps: Gaps) {
-  proved require @game.setup.words.all.get(order) == word, gaps.are_for(@game.board)
-  proved require worth == worth_of(@game, word)
-  claim @follows(old self)
-  claim every place: Place { @covers(:add(word, place, word), order) }
+// `orders` has the places in the host's list of some words of one kind. Of those that fit a gap,
+// only the first could be the best.
+fn Search.try_writing(edit self, orders: [Size], kind: Kind, gaps: [Gap]) {
+  proved require are_of_kind(@game, orders, kind), are_gaps_of(gaps, @game.board)
+  claim @follows(old self) and @covers_writing(orders)
 
   size = @game.board.ring.size
-  text = mark(word.bytes)
-  candidates = gaps.candidates(text)
-  for i, at in candidates {
-    invariant every done in candidates[..i] {
-      if done < gaps.all.size { @covers(:add(word, gaps.all[done].place, word), order) }
+  shelf = Shelf(orders.map(order => @game.setup.words.all[order]), kind.size)
+  for i, gap in gaps {
+    invariant @follows(old self)
+    invariant every done in gaps[..i] { @covers_gap(orders, done) }
+
+    prove every order in orders {
+      @game.setup.words.all.get(order) is some(word)
+        and is_judged_by_size(@game, word, gap.place, gap.replaced)
+    } by {
+      writing_is_judged_by_size(@game, @game.setup.words.all[order], gap.place, gap.replaced)
     }
 
-    gap = gaps.all[at]
-    proof writing_is_judged_by_size(@game, word, gap.place, gap.replaced)
-    ring_size = size - gap.replaced + word.size
-    rank = Rank { score: worth + size - ring_size, ring_size, order }
-    if @would_keep(rank) and gap.may_take(text) { @offer(:add(word, gap.place, word), order) }
+    ring_size = size - gap.replaced + kind.size
+    at_best = Rank { score: kind.worth + size - ring_size, ring_size, order: 0 }
+    if not @would_keep(at_best) { continue }
+    at = shelf.first_completing(gap.rest, gap.cut) else continue
+    word = shelf.words[at]
+    if @would_keep(Rank { ..at_best, order: orders[at] }) {
+      @offer(:add(word, gap.place, word), orders[at])
+    }
   }
 
   // Any other place is no better than one of the gaps.
-  prove every place: Place { @covers(:add(word, place, word), order) } by {
-    @gaps_cover_place(gaps, word, order, place)
+  prove every order in orders {
+    every place: Place { @covers_at(order, place) }
+  } by {
+    @gaps_cover_place(gaps, @game.setup.words.all[order], order, place)
   }
 }
 
