@@ -1322,3 +1322,10 @@ test "when 31 people come at once, whoever was alone is told of each" with scena
     expect news.count("\n") == 31 and watchers(31).all(name => news.contains("{name} is here.\n"))
   })
 }
+
+test "a list whose lines end in CR alone has all its words" with scenarios {
+  with_words("cat\rdog\r# more\rowl\rhen\r", () => {
+    enter(["ann"])
+    expect send("ann", "words\n") == "cat dog hen owl\n"
+  })
+}

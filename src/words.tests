@@ -10,3 +10,7 @@ expect parse("") fails :too_few_words
 
 expect parse(built_in).opening(0) == "serpent"
 expect parse("cat dog eel").opening(4) == "dog"
+
+expect parse("cat\rdog\r# more\rowl\rhen\r").all == ["cat", "dog", "owl", "hen"]
+expect parse("cat\rdog\rb4d\r") fails :bad_word(3)
+expect parse("cat\r\ndog\r\nb4d\r\n") fails :bad_word(3)

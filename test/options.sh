@@ -13,8 +13,12 @@ refuses() {
 }
 
 printf "cat\ndon't\n" > bad.txt
+printf 'cat\rdog\rb4d\r' > cr.txt
+printf 'cat\r\ndog\r\nb4d\r\n' > crlf.txt
 : > empty.txt
 refuses 1 "line 2 of the word list" --words bad.txt
+refuses 1 "line 3 of the word list" --words cr.txt
+refuses 1 "line 3 of the word list" --words crlf.txt
 refuses 1 "at least two" --words empty.txt
 refuses 1 missing.txt --words missing.txt
 refuses 2 --length --length 15
