@@ -24,10 +24,11 @@ BadList is Shown {
   }
 }
 
-// Words are separated by spaces or lines, and `#` starts a comment.
+// Words are separated by spaces or lines, and `#` starts a comment. A line ends in LF, CRLF or CR.
 pub fn parse(contents: [u8]) -> WordList fails BadList {
   var all = List<Text>(), seen = Set<Text>()
-  for index, line in contents.utf8_lossy().lower_ascii().lines() {
+  text = contents.utf8_lossy().lower_ascii().replace("\r\n", "\n").replace("\r", "\n")
+  for index, line in text.lines() {
     (uncommented, _) = line.cut('#')
     for word in uncommented.words() {
       if not (1 <= word.size <= max_word_size and is_letters(word)) {
