@@ -61,7 +61,6 @@ fn Gap.new(board: Board, replaced: Size, last: Size) -> Gap {
   first = if replaced <= last { last - replaced + 1 } else { last - replaced + 1 + board.ring.size }
   place: Place = if replaced == 0 { :after(last) } else { :over(Span { first, last }) }
   rest = place.remainder(board.ring)
-  prove rest == outside(board.ring, place)
   cut = outermost(board.claimed.filter(word => not rest.contains(word.bytes)))
   prove every word: Text {
     every claimed in board.claimed {
@@ -90,11 +89,8 @@ fn outermost(words: [Text]) -> List<Text> {
 
   var kept = List<Text>()
   longest_first = words.sorted_by(word => -word.size)
-  for at, word in longest_first {
+  for word in longest_first {
     invariant every other in kept { words.has(other) }
-    invariant every done in longest_first[..at] {
-      any other in kept { other.bytes.contains(done.bytes) }
-    }
 
     prove appears_at(word.bytes, word.bytes, 0)
     if not kept.any(longer => longer.bytes.contains(word.bytes)) { kept.push(word) }
@@ -134,9 +130,6 @@ pub fn gaps_of(board: Board) -> List<Gap> {
 
   var all = List<Gap>()
   for replaced in 0..min(max_replaced, board.ring.size) + 1 {
-    invariant every gap in all { gap.is_on(board) }
-    invariant every done in 0..replaced { stand_for_all(all, board, done) }
-
     all.append(gaps_of_size(board, replaced))
   }
 

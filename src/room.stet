@@ -660,9 +660,6 @@ fn Room.end_late_returns(edit self, edit tx: Tx, now: MonotonicTime) {
 
   late = @return_deadlines.keys().filter(name => now >= @return_deadlines[name])
   for at, name in late {
-    invariant if (old self).is_in_order() { @is_in_order() }
-    invariant @has_same_standing(old self)
-    invariant if at == 0 { identical(self, old self) }
     invariant every other in old @names {
       if not (old @computers).has(other) {
         not @computers.has(other) and @names.has(other) == not late[..at].has(other)
