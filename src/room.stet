@@ -654,6 +654,10 @@ fn Room.end_late_returns(edit self, edit tx: Tx, now: MonotonicTime) {
     }
   }
 
+  claim every name, deadline in old @return_deadlines {
+    if now < deadline { @return_deadlines.get(name) == deadline }
+  }
+
   claim if every _, deadline in old @return_deadlines { now < deadline } {
     identical(self, old self)
   }
