@@ -96,9 +96,9 @@ fn Search.try_adds(edit self) {
   }
 
   gaps = gaps_of(@game.board)
-  spec sorted = self
+  spec before_writing = self
   for kind, orders in kinds {
-    invariant @follows(sorted)
+    invariant @follows(before_writing)
     invariant every done, theirs in kinds {
       if not _rest.has(done) { @covers_writing(theirs) }
     }

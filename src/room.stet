@@ -44,7 +44,7 @@ pub type Room {
   games_started: Size = 0,
   turn_deadline: MonotonicTime? = none,
   // Those of `names` who have lost their connection, earliest first, and when they leave unless
-  // they're back. Until then, nothing but `enter` tells them from someone who's only silent.
+  // they're back. Until then they count as here, except that `enter` accepts their name.
   return_deadlines: Map<Text, MonotonicTime> = Map(),
 }
   // This isn't claimed of every Room, since the private methods each do only part of a change.
