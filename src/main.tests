@@ -1223,7 +1223,10 @@ fn boards_seen(seed: u32, drops: Bool) -> List<Text> {
       _ = write_bytes(name, "", 10ms)  // This drops what they've been sent so far.
       wait_until(at)
       reply = send(name, if was_silent and drops { "{name}\n" } else { "board\n" })
-      board = reply.cut_text("Round ").1 else panic("no board is shown")
+
+      // A board before the last is news, which someone who was disconnected isn't sent.
+      expect reply.contains("Round ")
+      board = reply.split_text("Round ").last() else panic("a split has a part")
       boards.push(board)
 
       if board.contains("Game over") {
