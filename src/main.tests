@@ -6,18 +6,27 @@ import server/scenarios { checkpoint, close, send_sigterm, wait, write_bytes }
 
 const greeting = "The Tightening Serpent. What's your name?\n"
 
-fn with_server(scenario: fn()) {
-  scenarios.run(
-    main,
-    settings: ["--listen", "127.0.0.1:8090", "--words", "words.txt", "--length", "20"],
-    files: [("words.txt", "serpent trust toes pen cat dog rust".bytes)],
-    scenario,
-  )
-}
+const few_words = "serpent trust toes pen cat dog rust"
 
-// The server as a newcomer finds it, with the built-in words.
-fn with_default_server(scenario: fn()) {
-  scenarios.run(main, settings: ["--listen", "127.0.0.1:8090"], scenario)
+// Runs the scene against a fresh server. An option that's left out isn't given to the server, which
+// then uses its own default.
+fn with_server(
+  words: Str? = none,
+  length: Int? = none,
+  shrink: Int? = none,
+  turn_time: Duration? = none,
+  scene: fn(),
+) {
+  var settings: List<Text> = ["--listen", "127.0.0.1:8090"], files = List<(Str, [u8])>()
+  if words is some(list) {
+    settings += ["--words", "words.txt"]
+    files.push(("words.txt", list.bytes))
+  }
+
+  if length is some(letters) { settings += ["--length", "{letters}"] }
+  if shrink is some(letters) { settings += ["--shrink", "{letters}"] }
+  if turn_time is some(time) { settings += ["--turn-time", "{time}"] }
+  scenarios.run(main, settings: settings, files: files, scene)
 }
 
 // Sends text on the named connection, which stays open, and returns what arrives within a second.
@@ -104,7 +113,7 @@ fn start_game(names: [Str]) {
 }
 
 test "a game starts from the host's first word, and the next from the second" with scenarios {
-  with_server(() => {
+  with_server(words: few_words, length: 20, () => {
     enter(["ann", "bob"])
     for line in ["pass", "add pen", "try add pen"] {
       expect send("ann", "{line}\n") == "Refused: no game has started. Type start.\n"
@@ -158,7 +167,7 @@ test "when several start a game at once, there's one game" with scenarios {
 }
 
 test "a whole game, until the serpent chokes" with scenarios {
-  with_server(() => {
+  with_server(words: few_words, length: 20, () => {
     start_game(["ann", "bob"])
     expect send("ann", "add pen\n")
       .starts_with("ann claims pen, which was already there, and scores 0.")
@@ -189,7 +198,7 @@ test "a whole game, until the serpent chokes" with scenarios {
 }
 
 test "a word across the join is scored, and then protected" with scenarios {
-  with_server(() => {
+  with_server(words: few_words, () => {
     start_game(["ann", "bob"])
     expect send("ann", "add toes 7-1\n").starts_with("ann adds toes, and scores 2.")
     expect receive("bob").contains("Ring: serpentoe\nClaimed: serpent 1-7, toes 7-1\n")
@@ -220,7 +229,7 @@ test "anyone can try a move, and nobody else sees it" with scenarios {
 }
 
 test "words lists what's still to be claimed" with scenarios {
-  with_server(() => {
+  with_server(words: few_words, () => {
     enter(["ann"])
     expect send("ann", "words\n") == "cat dog pen rust serpent toes trust\n"
     _ = send("ann", "start\nadd trust 7\n")
@@ -231,7 +240,7 @@ test "words lists what's still to be claimed" with scenarios {
 }
 
 test "help's examples do what it says" with scenarios {
-  with_default_server(() => {
+  with_server(() => {
     start_game(["ann"])
     (move, score, ring) = each(
       ("add trust 7", 1, "serpentrust"),
@@ -248,7 +257,7 @@ test "help's examples do what it says" with scenarios {
 }
 
 test "help's tightening works on the ring that it names" with scenarios {
-  with_default_server(() => {
+  with_server(() => {
     start_game(["ann"])
     help = send("ann", "help\n")
     move = each("tighten 1-7 11-15 8-10", "tighten serpent trust cat")
@@ -262,7 +271,7 @@ test "help's tightening works on the ring that it names" with scenarios {
 
 // The examples are read from the advice itself, so one that's added later is tried too.
 test "the advice on a mistyped move has only moves that work" with scenarios {
-  with_default_server(() => {
+  with_server(() => {
     start_game(["ann"])
     mistyped = each("add", "tighten")
     if mistyped == "tighten" { _ = send("ann", "add cat after 7\nadd trust after 10\n") }
@@ -275,7 +284,7 @@ test "the advice on a mistyped move has only moves that work" with scenarios {
 }
 
 test "README's session goes as it says" with scenarios {
-  with_default_server(() => {
+  with_server(() => {
     start_game(["ann", "bob"])
     expect send("ann", "add toes 7-1\n") == """
       ann adds toes, and scores 2.
@@ -396,10 +405,7 @@ test "when one player moves as the next one quits, the move counts and the third
 }
 
 test "the host's options set the length, the shrinking and the clock" with scenarios {
-  settings: List<Text> = [
-    "--listen", "127.0.0.1:8090", "--length", "16", "--shrink", "16", "--turn-time", "20s",
-  ]
-  scenarios.run(main, settings: settings, () => {
+  with_server(length: 16, shrink: 16, turn_time: 20s, () => {
     start_game(["ann", "bob"])
     expect send("ann", "add pen\n").contains("is allowed 16: 9 to spare.")
     wait(17s)
@@ -440,7 +446,7 @@ test "the longest name and the longest line are accepted" with scenarios {
 }
 
 test "each game, the next of three players goes first" with scenarios {
-  with_server(() => {
+  with_server(words: few_words, () => {
     enter(["ann", "bob", "cy"])
     for order in [["ann", "bob", "cy"], ["bob", "cy", "ann"], ["cy", "ann", "bob"]] {
       expect send("ann", "start\n")
@@ -462,13 +468,8 @@ test "a player may stop to think halfway through a line" with scenarios {
   })
 }
 
-fn with_turn_time(turn_time: Duration, scenario: fn()) {
-  settings: List<Text> = ["--listen", "127.0.0.1:8090", "--turn-time", "{turn_time}"]
-  scenarios.run(main, settings: settings, scenario)
-}
-
 test "a turn may take over two hours, if the host allows that" with scenarios {
-  with_turn_time(3h, () => {
+  with_server(turn_time: 3h, () => {
     start_game(["ann", "bob"])
     wait(150m)
     expect send("ann", "add trust 7\n").starts_with("ann adds trust")
@@ -481,7 +482,7 @@ test "a turn may take over two hours, if the host allows that" with scenarios {
 test "players who each take nearly all their time stay connected for the round" with scenarios {
   (turn_time, count) = each((2m, 1), (3m, 32), (5m, 32), (70m, 2), (3h, 3))
   typed_early = each("", "pa", "pass")
-  with_turn_time(turn_time, () => {
+  with_server(turn_time: turn_time, () => {
     names = List.filled_by(count, i => "p{i}")
     enter(names)
     _ = write_bytes(names[0], "start\n", 0s)
@@ -497,7 +498,7 @@ test "players who each take nearly all their time stay connected for the round" 
 }
 
 test "with long turns, a member may be silent for 32 of them" with scenarios {
-  with_turn_time(10m, () => {
+  with_server(turn_time: 10m, () => {
     enter(["ann"])
     _ = send("ann", each("", "wh"))
     wait(319m)
@@ -546,15 +547,6 @@ test "when someone leaves between games, the next player still goes first" with 
   })
 }
 
-fn with_words(list: Str, scenario: fn()) {
-  scenarios.run(
-    main,
-    settings: ["--listen", "127.0.0.1:8090", "--words", "words.txt"],
-    files: [("words.txt", list.bytes)],
-    scenario,
-  )
-}
-
 // On the first game's ring, nest can be read across the join.
 const stone_words = "stone one nest cat next"
 
@@ -569,7 +561,7 @@ fn would_score(name: Str, move: Str, score: Int) -> Bool {
 }
 
 test "breaking a word up and putting it back gains nothing" with scenarios {
-  with_words(stone_words, () => {
+  with_server(words: stone_words, () => {
     start_game(["ann"])
     expect reply_to("ann", "add one after 5 x")
       .starts_with("ann claims one, which was already there, and scores -1.\n")
@@ -581,7 +573,7 @@ test "breaking a word up and putting it back gains nothing" with scenarios {
 }
 
 test "nor does writing the word somewhere else, and tightening afterward" with scenarios {
-  with_words(stone_words, () => {
+  with_server(words: stone_words, () => {
     start_game(["ann"])
     expect reply_to("ann", "add one after 5 x").contains("and scores -1.\n")
     expect reply_to("ann", "add nest after 6")
@@ -593,7 +585,7 @@ test "nor does writing the word somewhere else, and tightening afterward" with s
 }
 
 test "a word that one player broke up is still new to everyone else" with scenarios {
-  with_words(stone_words, () => {
+  with_server(words: stone_words, () => {
     start_game(["ann", "bob"])
     enter(["cy"])
     expect reply_to("ann", "add cat after 5").starts_with("ann adds cat, and scores 0.\n")
@@ -606,7 +598,7 @@ test "a word that one player broke up is still new to everyone else" with scenar
 }
 
 test "a tightening can break a word up" with scenarios {
-  with_words(stone_words, () => {
+  with_server(words: stone_words, () => {
     start_game(["ann", "bob"])
     news = reply_to("ann", "add one after 5 xt")
     expect news.contains("and scores -2.\n") and news.contains("Ring: stonext\n")
@@ -617,7 +609,7 @@ test "a tightening can break a word up" with scenarios {
 }
 
 test "a word stays broken up when its player disconnects, but not in the next game" with scenarios {
-  with_words(stone_words, () => {
+  with_server(words: stone_words, () => {
     start_game(["ann", "bob"])
     _ = send("ann", "add cat after 5\n")
     close("ann")
@@ -632,7 +624,7 @@ test "a word stays broken up when its player disconnects, but not in the next ga
 }
 
 test "trying a move, or being refused, breaks up nothing" with scenarios {
-  with_words(stone_words, () => {
+  with_server(words: stone_words, () => {
     start_game(["ann", "bob"])
     expect would_score("ann", "add cat after 5", 0)
     expect reply_to("ann", "add cat after 1") == "Refused: that would lose stone.\n"
@@ -643,7 +635,7 @@ test "trying a move, or being refused, breaks up nothing" with scenarios {
 }
 
 test "a broken-up word that's back on the ring is announced as already there" with scenarios {
-  with_words(stone_words, () => {
+  with_server(words: stone_words, () => {
     start_game(["ann"])
     expect send("ann", "help\n").contains("Once a move of yours breaks up a word")
     _ = send("ann", "add one after 5 x\ntighten 1-5\n")
@@ -657,7 +649,7 @@ const room_is_full = "{greeting}The room is full. Goodbye.\n"
 fn watchers(count: Size) -> List<Text> { List.filled_by(count, i => "w{i}") }
 
 test "a player who drops out gets back in, however many have come to watch" with scenarios {
-  with_words(stone_words, () => {
+  with_server(words: stone_words, () => {
     start_game(["ann", "bob", "cy"])
     expect reply_to("ann", "add next 4-5").starts_with("ann adds next, and scores 2.\n")
     close("ann")
@@ -706,7 +698,7 @@ test "no place is kept for a watcher, or a second one for a player who ran out o
 const banana_words = "a banana ban an"
 
 test "claiming a word that's already there leaves the numbers as they were" with scenarios {
-  with_words(banana_words, () => {
+  with_server(words: banana_words, () => {
     start_game(["ann"])
     expect reply_to("ann", "add banana after 1")
       .contains("Ring: abanana\nClaimed: a 1-1, banana 2-7\n")
@@ -720,7 +712,7 @@ test "claiming a word that's already there leaves the numbers as they were" with
 }
 
 test "an add that spares a longer opening word leaves that copy at 1" with scenarios {
-  with_words("an banana ban nab", () => {
+  with_server(words: "an banana ban nab", () => {
     start_game(["ann"])
     expect reply_to("ann", "add banana after 2").contains("Ring: anbanana\n")
     (move, ring) = each(
@@ -736,7 +728,7 @@ test "an add that spares a longer opening word leaves that copy at 1" with scena
 }
 
 test "computer players are invited and dismissed between games" with scenarios {
-  with_words(stone_words, () => {
+  with_server(words: stone_words, () => {
     enter(["ann"])
     expect reply_to("ann", "invite rex") == "rex is here, played by the computer (medium).\n"
     expect reply_to("ann", "who") == "Here: ann, rex (computer)\n"
@@ -797,7 +789,7 @@ test "when two invitations and a newcomer race for one name, one of them gets it
 }
 
 test "computer players go when the last person does" with scenarios {
-  with_words(stone_words, () => {
+  with_server(words: stone_words, () => {
     enter(["ann", "bob"])
     _ = send("ann", "invite rex\nquit\n")
     expect reply_to("bob", "who") == "Here: bob, rex (computer)\n"
@@ -808,7 +800,7 @@ test "computer players go when the last person does" with scenarios {
 }
 
 test "a computer player isn't kept waiting, and doesn't play on for a watcher" with scenarios {
-  with_turn_time(1s, () => {
+  with_server(turn_time: 1s, () => {
     enter(["ann"])
     _ = send("ann", "invite rex hard\nstart\n")
     wait(3s)
@@ -834,7 +826,7 @@ test "a computer player moves by itself, as strongly as its level allows" with s
     ("", "add next 4-5", "adds next, and scores 2", "stonext"),
     ("easy", "add echo 5-5", "adds echo, and scores 1", "stonecho"),
   )
-  with_words("stone echo next onerous", () => {
+  with_server(words: "stone echo next onerous", () => {
     start_with_rex(level)
     enter(["cy"])
     news = reply_to("ann", "pass")
@@ -846,14 +838,14 @@ test "a computer player moves by itself, as strongly as its level allows" with s
 
 test "a computer player settles a tie by the ring's length, and then by the list" with scenarios {
   (list, word) = each(("stone emit echo", "emit"), ("stone emit echo eel", "eel"))
-  with_words(list, () => {
+  with_server(words: list, () => {
     start_with_rex()
     expect reply_to("ann", "pass").contains("rex adds {word}, and scores 1.\n")
   })
 }
 
 test "a computer player breaks up a word, wins, and goes first in the next game" with scenarios {
-  with_words("stone next nest", () => {
+  with_server(words: "stone next nest", () => {
     start_with_rex()
     expect reply_to("ann", "pass").contains("rex plays: add next 4-5\n")
     expect would_score("ann", "add nest 1-2", 2)
@@ -868,7 +860,7 @@ test "a computer player breaks up a word, wins, and goes first in the next game"
 }
 
 test "a computer player tightens" with scenarios {
-  with_words("stone one cat", () => {
+  with_server(words: "stone one cat", () => {
     start_with_rex()
     news = reply_to("ann", "add one after 5 xyz")
     expect news.contains("rex plays: tighten 1-5\nrex tightens the serpent, and scores 3.\n")
@@ -877,7 +869,7 @@ test "a computer player tightens" with scenarios {
 }
 
 test "four computer players move in turn, and can share a tie" with scenarios {
-  with_words("stone one ton to on", () => {
+  with_server(words: "stone one ton to on", () => {
     enter(["ann"])
     _ = send("ann", "invite a\ninvite b easy\ninvite c hard\ninvite d\nstart\n")
     expect reply_to("ann", "pass").lines().filter(line => line.contains(" plays: "))
@@ -887,7 +879,7 @@ test "four computer players move in turn, and can share a tie" with scenarios {
 }
 
 test "a game goes on while one of its people is here, and no longer" with scenarios {
-  with_default_server(() => {
+  with_server(() => {
     enter(["ann", "bob"])
     _ = send("ann", "invite rex\nstart\n")
     close("ann")
@@ -902,7 +894,7 @@ test "a game goes on while one of its people is here, and no longer" with scenar
 }
 
 test "a person's turn gets its full time after a computer player's" with scenarios {
-  with_turn_time(20s, () => {
+  with_server(turn_time: 20s, () => {
     enter(["ann"])
     _ = send("ann", "invite rex\n")
     enter(["bob"])
@@ -918,7 +910,7 @@ test "a person's turn gets its full time after a computer player's" with scenari
 
 test "when the last player quits as a computer player moves, nothing follows the ending"
     with scenarios {
-  with_default_server(() => {
+  with_server(() => {
     start_with_rex()
     enter(["cy"])
     lines = [("ann", "pass\nquit\n"), ("dee", "dee\n")]
@@ -931,7 +923,7 @@ test "when the last player quits as a computer player moves, nothing follows the
 }
 
 test "help explains computer players" with scenarios {
-  with_default_server(() => {
+  with_server(() => {
     enter(["ann"])
     help = reply_to("ann", "help")
     expect help.contains("invite rex hard") and help.contains("dismiss rex")
@@ -952,14 +944,14 @@ fn start_with_cat_and_trust() {
 }
 
 test "claimed words can stand for their numbers" with scenarios {
-  with_default_server(() => {
+  with_server(() => {
     start_with_cat_and_trust()
     expect_move("ann", "tighten serpent trust cat", 1, "serpentrustcat")
   })
 }
 
 test "named and numbered pieces may be mixed, and are judged as usual" with scenarios {
-  with_default_server(() => {
+  with_server(() => {
     start_with_cat_and_trust()
     expect reply_to("ann", "try tighten serpent 11-15 cat")
       == "That would score 1, and leave 14 letters: serpentrustcat\n"
@@ -970,7 +962,7 @@ test "named and numbered pieces may be mixed, and are judged as usual" with scen
 }
 
 test "other letters may follow a named word, and case doesn't matter" with scenarios {
-  with_default_server(() => {
+  with_server(() => {
     start_game(["ann"])
     expect_move("ann", "ADD trust AFTER Serpent rust", 1, "serpentrust")
     expect_move("ann", "add pen after trust -", 0, "serpentrust")
@@ -978,7 +970,7 @@ test "other letters may follow a named word, and case doesn't matter" with scena
 }
 
 test "a word that crosses the join can be named" with scenarios {
-  with_default_server(() => {
+  with_server(() => {
     start_game(["ann"])
     expect_move("ann", "add toes 7-1", 2, "serpentoe")
     expect reply_to("ann", "add owl after toes") == "Refused: that would lose serpent.\n"
@@ -989,7 +981,7 @@ test "a word that crosses the join can be named" with scenarios {
 }
 
 test "only a claimed word can be named" with scenarios {
-  with_default_server(() => {
+  with_server(() => {
     start_game(["ann"])
     prefix = each("", "try ")
     expect reply_to("ann", "{prefix}add cat after pen") == "Refused: pen isn't a claimed word.\n"
@@ -1007,7 +999,7 @@ test "only a claimed word can be named" with scenarios {
 }
 
 test "a word in the wrong place is only explained" with scenarios {
-  with_default_server(() => {
+  with_server(() => {
     start_game(["ann"])
     board = reply_to("ann", "board")
     line = each("add cat serpent", "add cat after serpent-1", "tighten serpent-7")
@@ -1017,7 +1009,7 @@ test "a word in the wrong place is only explained" with scenarios {
 }
 
 test "a command's own words can be claimed and named" with scenarios {
-  with_words("stone after add", () => {
+  with_server(words: "stone after add", () => {
     start_game(["ann"])
     expect_move("ann", "add after after stone", 0, "stoneafter")
     expect_move("ann", "add add after after", 0, "stoneafteradd")
@@ -1025,7 +1017,7 @@ test "a command's own words can be claimed and named" with scenarios {
 }
 
 test "someone who can't move is told that, whatever they name" with scenarios {
-  with_default_server(() => {
+  with_server(() => {
     enter(["ann", "bob"])
     move = each("add cat after owl", "tighten owl")
     expect reply_to("bob", move) == "Refused: no game has started. Type start.\n"
@@ -1050,7 +1042,7 @@ test "someone who can't move is told that, whatever they name" with scenarios {
 
 test "a word that's on the ring twice is shown at its first copy, whose number works"
     with scenarios {
-  with_words("stone one cat", () => {
+  with_server(words: "stone one cat", () => {
     start_game(["ann"])
     expect reply_to("ann", "add one after stone")
       .contains("Ring: stoneone\nClaimed: stone 1-5, one 3-5\n")
@@ -1061,7 +1053,7 @@ test "a word that's on the ring twice is shown at its first copy, whose number w
 }
 
 test "a word that's named as the ring changes is looked up when the move is judged" with scenarios {
-  with_default_server(() => {
+  with_server(() => {
     start_game(["ann", "bob"])
     expect_move("ann", "add cat after serpent", 0, "serpentcat")
     _ = reply_to("bob", "pass")
@@ -1079,7 +1071,7 @@ test "a word that's named as the ring changes is looked up when the move is judg
 }
 
 test "after a word that's on the ring twice is refused, wherever the ring starts" with scenarios {
-  with_default_server(() => {
+  with_server(() => {
     start_game(["ann"])
     _ = reply_to("ann", "add cat after 7 {each("serpentcat", "catserpent")}")
     for prefix in ["", "try "] {
@@ -1093,7 +1085,7 @@ test "after a word that's on the ring twice is refused, wherever the ring starts
 }
 
 test "copies of a word count even if they overlap, or cross the join" with scenarios {
-  with_words("aba bab cat", () => {
+  with_server(words: "aba bab cat", () => {
     start_game(["ann"])
     expect_move("ann", "add bab after 3 b", 2, "abab")
     for word in ["cat", "bab"] {
@@ -1120,7 +1112,7 @@ fn start_with_ann_ahead() {
 }
 
 test "a player whose connection drops for a moment keeps their turn" with scenarios {
-  with_default_server(() => {
+  with_server(() => {
     start_with_ann_ahead()
     is_own_turn = each(true, false)
     if is_own_turn { _ = send("ann", "pass\n") }
@@ -1142,7 +1134,7 @@ test "a player whose connection drops for a moment keeps their turn" with scenar
 }
 
 test "a player who stays away leaves after 20 seconds, and one who quits at once" with scenarios {
-  with_default_server(() => {
+  with_server(() => {
     start_with_ann_ahead()
     _ = send("ann", "pass\n")
     if each(true, false) {
@@ -1163,7 +1155,7 @@ test "a player who stays away leaves after 20 seconds, and one who quits at once
 }
 
 test "dropping and coming back doesn't change when a turn runs out" with scenarios {
-  with_turn_time(3s, () => {
+  with_server(turn_time: 3s, () => {
     start_game(["ann", "bob", "cy"])
     _ = write_bytes("ann", "pass\n", 0s)
     for _ in 0..3 {
@@ -1184,7 +1176,7 @@ test "dropping and coming back doesn't change when a turn runs out" with scenari
 }
 
 test "a game against the computer waits 20 seconds for its only person" with scenarios {
-  with_default_server(() => {
+  with_server(() => {
     start_with_rex()
     close("ann")
     wait(2s)
@@ -1207,7 +1199,7 @@ fn boards_seen(seed: u32, drops: Bool) -> List<Text> {
   var rng = random.new(seed), boards = List<Text>(), silent_since = Map<Text, Int>()
   names = ["ann", "bob", "cy"].first_items(1 + rng.below(3)).map(name => "{name}")
   lines = ["pass", "add cat after serpent", "add pen", "add owl after serpent", "add trust 7"]
-  with_turn_time([3s, 10s, 3m][rng.below(3)], () => {
+  with_server(turn_time: [3s, 10s, 3m][rng.below(3)], () => {
     enter(names)
     _ = send("ann", if rng.below(2) == 0 { "invite rex\nstart\n" } else { "start\n" })
     if rng.below(2) == 0 { enter(["dee"]) }
@@ -1250,7 +1242,7 @@ test "a game goes just the same whether its players drop for a while or only fal
 }
 
 test "a watcher who drops, or a player who quits and drops, leaves at once" with scenarios {
-  with_default_server(() => {
+  with_server(() => {
     start_game(["ann", "bob"])
     enter(["cy"])
     _ = receive("ann")
@@ -1263,7 +1255,7 @@ test "a watcher who drops, or a player who quits and drops, leaves at once" with
 }
 
 test "a player who has lost the connection still counts as here when the game ends" with scenarios {
-  with_default_server(() => {
+  with_server(() => {
     start_game(["ann", "bob"])
     _ = send("ann", "pass\n")
     close("ann")
@@ -1280,7 +1272,7 @@ test "a player who has lost the connection still counts as here when the game en
 
 test "a player who ran out of time while disconnected is skipped until they're back"
     with scenarios {
-  with_turn_time(10s, () => {
+  with_server(turn_time: 10s, () => {
     start_game(["ann", "bob"])
     close("ann")
     wait(12s)
@@ -1291,7 +1283,7 @@ test "a player who ran out of time while disconnected is skipped until they're b
 
 test "when clients race the 20 seconds for a player's name, one of them gets the seat"
     with scenarios {
-  with_default_server(() => {
+  with_server(() => {
     start_game(["ann", "bob"])
     close("bob")
     wait(19.5s + 500ms * each(0..4))
@@ -1306,7 +1298,7 @@ test "when clients race the 20 seconds for a player's name, one of them gets the
 
 test "someone who invites and dismisses in a loop throws nobody out, and is always answered"
     with scenarios {
-  with_default_server(() => {
+  with_server(() => {
     enter(["ann", "bob"])
     for _ in 0..10 {
       replies = send("bob", "invite abcdefghijklmnop\ndismiss abcdefghijklmnop\n".repeat(500))
@@ -1318,7 +1310,7 @@ test "someone who invites and dismisses in a loop throws nobody out, and is alwa
 }
 
 test "when 31 people come at once, whoever was alone is told of each" with scenarios {
-  with_default_server(() => {
+  with_server(() => {
     enter(["ann"])
     _ = tasks.map(watchers(31), name => send(name, "{name}\n"))
     news = receive("ann")
@@ -1327,7 +1319,7 @@ test "when 31 people come at once, whoever was alone is told of each" with scena
 }
 
 test "a list whose lines end in CR alone has all its words" with scenarios {
-  with_words("cat\rdog\r# more\rowl\rhen\r", () => {
+  with_server(words: "cat\rdog\r# more\rowl\rhen\r", () => {
     enter(["ann"])
     expect send("ann", "words\n") == "cat dog hen owl\n"
   })
