@@ -8,6 +8,9 @@ const greeting = "The Tightening Serpent. What's your name?\n"
 
 const few_words = "serpent trust toes pen cat dog rust"
 
+// On the first game's ring, nest can be read across the join.
+const stone_words = "stone one nest cat next"
+
 // Runs the scene against a fresh server. An option that's left out isn't given to the server, which
 // then uses its own default.
 fn with_server(
@@ -36,11 +39,42 @@ fn send(connection: Str, text: Str) -> Text {
 
 fn receive(connection: Str) -> Text { send(connection, "") }
 
+// Types a line, and returns just what follows from it.
+fn reply_to(name: Str, line: Str) -> Text {
+  _ = receive(name)
+  send(name, "{line}\n")
+}
+
+// Makes a move that has to be announced with this outcome, and leave this ring.
+fn expect_move(name: Str, move: Str, outcome: Str, ring: Str) {
+  news = reply_to(name, move)
+  expect news.starts_with("{name} {outcome}.\n") and news.contains("\nRing: {ring}\n")
+}
+
+fn would_score(name: Str, move: Str, score: Int) -> Bool {
+  reply_to(name, "try {move}").starts_with("That would score {score},")
+}
+
 // Connects each of these players, and drops what they've been sent so far.
 fn enter(names: [Str]) {
   for name in names { expect send(name, "{name}\n").contains("Welcome, {name}.") }
   for name in names { _ = receive(name) }
 }
+
+// Starts a game between these players, and drops what they've been sent so far.
+fn start_game(names: [Str]) {
+  enter(names)
+  expect send(names[0], "start\n").ends_with("It's {names[0]}'s turn.\n")
+  for name in names { _ = receive(name) }
+}
+
+// ann comes, invites rex at this level and starts a game.
+fn start_with_rex(level: Str = "hard") {
+  enter(["ann"])
+  expect send("ann", "invite rex {level}\nstart\n").ends_with("It's ann's turn.\n")
+}
+
+fn watchers(count: Size) -> List<Text> { List.filled_by(count, i => "w{i}") }
 
 test "members hear who comes and goes" with scenarios {
   with_server(() => {
@@ -105,13 +139,6 @@ test "a shutdown doesn't wait for an idle member" with scenarios {
   })
 }
 
-// Starts a game between these players, and drops what they've been sent so far.
-fn start_game(names: [Str]) {
-  enter(names)
-  expect send(names[0], "start\n").ends_with("It's {names[0]}'s turn.\n")
-  for name in names { _ = receive(name) }
-}
-
 test "a game starts from the host's first word, and the next from the second" with scenarios {
   with_server(words: few_words, length: 20, () => {
     enter(["ann", "bob"])
@@ -169,10 +196,8 @@ test "when several start a game at once, there's one game" with scenarios {
 test "a whole game, until the serpent chokes" with scenarios {
   with_server(words: few_words, length: 20, () => {
     start_game(["ann", "bob"])
-    expect send("ann", "add pen\n")
-      .starts_with("ann claims pen, which was already there, and scores 0.")
-    _ = receive("bob")
-    expect send("bob", "add cat after 4\n") == "Refused: that would lose serpent, pen.\n"
+    expect_move("ann", "add pen", "claims pen, which was already there, and scores 0", "serpent")
+    expect reply_to("bob", "add cat after 4") == "Refused: that would lose serpent, pen.\n"
     expect send("bob", "add cow after 7\n")
       .starts_with("Refused: that word isn't on the host's list.")
     expect send("bob", "add cat after 8\n") == "Refused: the ring has no letter with that number.\n"
@@ -182,13 +207,19 @@ test "a whole game, until the serpent chokes" with scenarios {
 
     expect send("bob", "add dog after 7\n")
       .contains("Round 2. The serpent has 10 letters and is allowed 17")
-    expect send("ann", "add trust after 10\n").contains("Ring: serpentdogtrust\n")
+    expect_move("ann", "add trust after 10", "adds trust, and scores 0", "serpentdogtrust")
     tightened = send("bob", "tighten 1-7 11-15 8-10\n")
     expect tightened.contains("bob tightens the serpent, and scores 1.")
     expect tightened.contains("Round 3. The serpent has 14 letters and is allowed 14")
-    expect send("ann", "add cat after 14\n").ends_with("17 letters, which is more than allowed.\n")
+    expect reply_to("ann", "add cat after 14")
+      .ends_with("17 letters, which is more than allowed.\n")
 
-    expect send("ann", "add rust\n").contains("ann claims rust")
+    expect_move(
+      "ann",
+      "add rust",
+      "claims rust, which was already there, and scores 0",
+      "serpentrustdog",
+    )
     expect send("bob", "pass\n").contains("is allowed 11: 3 too many!")
     _ = send("ann", "pass\n")
     expect send("bob", "pass\n").ends_with(
@@ -200,7 +231,7 @@ test "a whole game, until the serpent chokes" with scenarios {
 test "a word across the join is scored, and then protected" with scenarios {
   with_server(words: few_words, () => {
     start_game(["ann", "bob"])
-    expect send("ann", "add toes 7-1\n").starts_with("ann adds toes, and scores 2.")
+    expect_move("ann", "add toes 7-1", "adds toes, and scores 2", "serpentoe")
     expect receive("bob").contains("Ring: serpentoe\nClaimed: serpent 1-7, toes 7-1\n")
     expect send("bob", "add dog after 9\n") == "Refused: that would lose toes.\n"
   })
@@ -263,7 +294,8 @@ test "help's tightening works on the ring that it names" with scenarios {
     move = each("tighten 1-7 11-15 8-10", "tighten serpent trust cat")
     expect help.contains(move)
     expect help.contains("serpentcattrust becomes serpentrustcat, and saves 1")
-    expect send("ann", "add cat after 7\nadd trust after 10\n").contains("Ring: serpentcattrust\n")
+    expect_move("ann", "add cat after 7", "adds cat, and scores 0", "serpentcat")
+    expect_move("ann", "add trust after 10", "adds trust, and scores 0", "serpentcattrust")
     expect send("ann", "try {move}\n")
       == "That would score 1, and leave 14 letters: serpentrustcat\n"
   })
@@ -300,8 +332,7 @@ test "README's session goes as it says" with scenarios {
       It's bob's turn.
 
       """
-    _ = receive("bob")
-    expect send("bob", "add owl after 9\n") == "Refused: that would lose toes.\n"
+    expect reply_to("bob", "add owl after 9") == "Refused: that would lose toes.\n"
   })
 }
 
@@ -319,8 +350,7 @@ test "a silent player loses the turn after three minutes, and is skipped until t
 
     wait(170s)
     expect send("bob", "add trust 7\n").ends_with("It's bob's turn.\n")
-    _ = receive("ann")
-    expect send("ann", "add pen\n") == "Refused: it isn't your turn.\n"
+    expect reply_to("ann", "add pen") == "Refused: it isn't your turn.\n"
     wait(170s)
     expect send("bob", "add pen\n").ends_with("Scores: ann 0, bob 1\nIt's ann's turn.\n")
   })
@@ -357,8 +387,7 @@ test "a member who stops reading is dropped, and holds nobody up" with scenarios
 
     // The watcher's client is flooded, while the player's game goes on.
     _ = write_bytes("deaf", "help\n".repeat(1000), 0s)
-    _ = receive("ann")
-    expect send("ann", "add trust 7\n").starts_with("ann adds trust")
+    expect_move("ann", "add trust 7", "adds trust, and scores 1", "serpentrust")
     wait(2m)
     expect receive("ann") == "deaf has left.\n"
   })
@@ -472,7 +501,7 @@ test "a turn may take over two hours, if the host allows that" with scenarios {
   with_server(turn_time: 3h, () => {
     start_game(["ann", "bob"])
     wait(150m)
-    expect send("ann", "add trust 7\n").starts_with("ann adds trust")
+    expect_move("ann", "add trust 7", "adds trust, and scores 1", "serpentrust")
     expect receive("bob").ends_with("It's bob's turn.\n")
   })
 }
@@ -547,40 +576,38 @@ test "when someone leaves between games, the next player still goes first" with 
   })
 }
 
-// On the first game's ring, nest can be read across the join.
-const stone_words = "stone one nest cat next"
-
-// Types a line, and returns just what follows from it.
-fn reply_to(name: Str, line: Str) -> Text {
-  _ = receive(name)
-  send(name, "{line}\n")
-}
-
-fn would_score(name: Str, move: Str, score: Int) -> Bool {
-  reply_to(name, "try {move}").starts_with("That would score {score},")
-}
-
 test "breaking a word up and putting it back gains nothing" with scenarios {
   with_server(words: stone_words, () => {
     start_game(["ann"])
-    expect reply_to("ann", "add one after 5 x")
-      .starts_with("ann claims one, which was already there, and scores -1.\n")
+    expect_move(
+      "ann",
+      "add one after 5 x",
+      "claims one, which was already there, and scores -1",
+      "stonex",
+    )
     expect would_score("ann", "add nest 6 -", 1)
-    news = reply_to("ann", "add nest 6 -")
-    expect news.starts_with("ann adds nest, which they broke up, and scores 1.\n")
-    expect news.contains("Ring: stone\n") and news.contains("Scores: ann 0\n")
+    expect_move("ann", "add nest 6 -", "adds nest, which they broke up, and scores 1", "stone")
+    expect reply_to("ann", "board").contains("Scores: ann 0\n")
   })
 }
 
 test "nor does writing the word somewhere else, and tightening afterward" with scenarios {
   with_server(words: stone_words, () => {
     start_game(["ann"])
-    expect reply_to("ann", "add one after 5 x").contains("and scores -1.\n")
-    expect reply_to("ann", "add nest after 6")
-      .starts_with("ann adds nest, which they broke up, and scores -4.\n")
-    news = reply_to("ann", "tighten 1-5 7-10")
-    expect news.starts_with("ann tightens the serpent, and scores 5.\n")
-    expect news.contains("Ring: stone\n") and news.contains("Scores: ann 0\n")
+    expect_move(
+      "ann",
+      "add one after 5 x",
+      "claims one, which was already there, and scores -1",
+      "stonex",
+    )
+    expect_move(
+      "ann",
+      "add nest after 6",
+      "adds nest, which they broke up, and scores -4",
+      "stonexnest",
+    )
+    expect_move("ann", "tighten 1-5 7-10", "tightens the serpent, and scores 5", "stone")
+    expect reply_to("ann", "board").contains("Scores: ann 0\n")
   })
 }
 
@@ -588,21 +615,23 @@ test "a word that one player broke up is still new to everyone else" with scenar
   with_server(words: stone_words, () => {
     start_game(["ann", "bob"])
     enter(["cy"])
-    expect reply_to("ann", "add cat after 5").starts_with("ann adds cat, and scores 0.\n")
+    expect_move("ann", "add cat after 5", "adds cat, and scores 0", "stonecat")
     expect would_score("ann", "add nest 4-5", -2)
     for name in ["bob", "cy"] { expect would_score(name, "add nest 4-5", 2) }
-    news = reply_to("bob", "add nest 4-5")
-    expect news.starts_with("bob adds nest, and scores 2.\n")
-    expect news.contains("Ring: stonestcat\n")
+    expect_move("bob", "add nest 4-5", "adds nest, and scores 2", "stonestcat")
   })
 }
 
 test "a tightening can break a word up" with scenarios {
   with_server(words: stone_words, () => {
     start_game(["ann", "bob"])
-    news = reply_to("ann", "add one after 5 xt")
-    expect news.contains("and scores -2.\n") and news.contains("Ring: stonext\n")
-    expect reply_to("bob", "tighten 1-5").starts_with("bob tightens the serpent, and scores 2.\n")
+    expect_move(
+      "ann",
+      "add one after 5 xt",
+      "claims one, which was already there, and scores -2",
+      "stonext",
+    )
+    expect_move("bob", "tighten 1-5", "tightens the serpent, and scores 2", "stone")
     expect would_score("bob", "add next 4-5", -2)
     expect would_score("ann", "add next 4-5", 2)
   })
@@ -630,7 +659,7 @@ test "trying a move, or being refused, breaks up nothing" with scenarios {
     expect reply_to("ann", "add cat after 1") == "Refused: that would lose stone.\n"
     _ = send("ann", "pass\n")
     _ = send("bob", "add cat after 5\n")
-    expect reply_to("ann", "add nest 4-5").starts_with("ann adds nest, and scores 2.\n")
+    expect_move("ann", "add nest 4-5", "adds nest, and scores 2", "stonestcat")
   })
 }
 
@@ -639,19 +668,16 @@ test "a broken-up word that's back on the ring is announced as already there" wi
     start_game(["ann"])
     expect send("ann", "help\n").contains("Once a move of yours breaks up a word")
     _ = send("ann", "add one after 5 x\ntighten 1-5\n")
-    expect reply_to("ann", "add nest")
-      .starts_with("ann claims nest, which was already there, and scores 0.\n")
+    expect_move("ann", "add nest", "claims nest, which was already there, and scores 0", "stone")
   })
 }
 
 const room_is_full = "{greeting}The room is full. Goodbye.\n"
 
-fn watchers(count: Size) -> List<Text> { List.filled_by(count, i => "w{i}") }
-
 test "a player who drops out gets back in, however many have come to watch" with scenarios {
   with_server(words: stone_words, () => {
     start_game(["ann", "bob", "cy"])
-    expect reply_to("ann", "add next 4-5").starts_with("ann adds next, and scores 2.\n")
+    expect_move("ann", "add next 4-5", "adds next, and scores 2", "stonext")
     close("ann")
     wait(22s)
     for name in watchers(29) { enter([name]) }
@@ -705,8 +731,12 @@ test "claiming a word that's already there leaves the numbers as they were" with
     for word in ["ban", "an"] {
       expect reply_to("ann", "try add {word}")
         == "That would score 0, and leave 7 letters: abanana\n"
-      news = reply_to("ann", "add {word}")
-      expect news.contains("and scores 0.\n") and news.contains("Ring: abanana\n")
+      expect_move(
+        "ann",
+        "add {word}",
+        "claims {word}, which was already there, and scores 0",
+        "abanana",
+      )
     }
   })
 }
@@ -812,12 +842,6 @@ test "a computer player isn't kept waiting, and doesn't play on for a watcher" w
     expect news.contains("Scores: ann 0 (away), rex 0\nGame over: all the players are away.")
     expect not news.contains("rex plays") and not news.contains("rex passes")
   })
-}
-
-// ann comes, invites rex at this level and starts a game.
-fn start_with_rex(level: Str = "hard") {
-  enter(["ann"])
-  expect send("ann", "invite rex {level}\nstart\n").ends_with("It's ann's turn.\n")
 }
 
 test "a computer player moves by itself, as strongly as its level allows" with scenarios {
@@ -931,22 +955,21 @@ test "help explains computer players" with scenarios {
   })
 }
 
-// Makes a move that has to score this much, and leave this ring.
-fn expect_move(name: Str, move: Str, score: Int, ring: Str) {
-  news = reply_to(name, move)
-  expect news.contains(", and scores {score}.\n") and news.contains("\nRing: {ring}\n")
-}
-
 fn start_with_cat_and_trust() {
   start_game(["ann"])
-  expect_move("ann", "add cat after serpent", 0, "serpentcat")
-  expect_move("ann", "add trust after cat", 0, "serpentcattrust")
+  expect_move("ann", "add cat after serpent", "adds cat, and scores 0", "serpentcat")
+  expect_move("ann", "add trust after cat", "adds trust, and scores 0", "serpentcattrust")
 }
 
 test "claimed words can stand for their numbers" with scenarios {
   with_server(() => {
     start_with_cat_and_trust()
-    expect_move("ann", "tighten serpent trust cat", 1, "serpentrustcat")
+    expect_move(
+      "ann",
+      "tighten serpent trust cat",
+      "tightens the serpent, and scores 1",
+      "serpentrustcat",
+    )
   })
 }
 
@@ -964,19 +987,24 @@ test "named and numbered pieces may be mixed, and are judged as usual" with scen
 test "other letters may follow a named word, and case doesn't matter" with scenarios {
   with_server(() => {
     start_game(["ann"])
-    expect_move("ann", "ADD trust AFTER Serpent rust", 1, "serpentrust")
-    expect_move("ann", "add pen after trust -", 0, "serpentrust")
+    expect_move("ann", "ADD trust AFTER Serpent rust", "adds trust, and scores 1", "serpentrust")
+    expect_move(
+      "ann",
+      "add pen after trust -",
+      "claims pen, which was already there, and scores 0",
+      "serpentrust",
+    )
   })
 }
 
 test "a word that crosses the join can be named" with scenarios {
   with_server(() => {
     start_game(["ann"])
-    expect_move("ann", "add toes 7-1", 2, "serpentoe")
+    expect_move("ann", "add toes 7-1", "adds toes, and scores 2", "serpentoe")
     expect reply_to("ann", "add owl after toes") == "Refused: that would lose serpent.\n"
     expect reply_to("ann", "tighten toes serpent")
       == "Refused: that wouldn't make the ring any shorter.\n"
-    expect_move("ann", "add sea after toes eas", 0, "serpentoesea")
+    expect_move("ann", "add sea after toes eas", "adds sea, and scores 0", "serpentoesea")
   })
 }
 
@@ -993,7 +1021,7 @@ test "only a claimed word can be named" with scenarios {
       == "Refused: zzz isn't a claimed word.\n"
     expect reply_to("ann", "{prefix}add zzz after pen")
       == "Refused: that word isn't on the host's list. Type words to see it.\n"
-    expect_move("ann", "add pen", 0, "serpent")
+    expect_move("ann", "add pen", "claims pen, which was already there, and scores 0", "serpent")
     expect reply_to("ann", "{prefix}add cat after pen") == "Refused: that would lose serpent.\n"
   })
 }
@@ -1011,8 +1039,8 @@ test "a word in the wrong place is only explained" with scenarios {
 test "a command's own words can be claimed and named" with scenarios {
   with_server(words: "stone after add", () => {
     start_game(["ann"])
-    expect_move("ann", "add after after stone", 0, "stoneafter")
-    expect_move("ann", "add add after after", 0, "stoneafteradd")
+    expect_move("ann", "add after after stone", "adds after, and scores 0", "stoneafter")
+    expect_move("ann", "add add after after", "adds add, and scores 0", "stoneafteradd")
   })
 }
 
@@ -1048,14 +1076,14 @@ test "a word that's on the ring twice is shown at its first copy, whose number w
       .contains("Ring: stoneone\nClaimed: stone 1-5, one 3-5\n")
     expect reply_to("ann", "add cat after one")
       == "Refused: one is on the ring more than once. Use a number.\n"
-    expect_move("ann", "add cat after 5", 0, "stonecatone")
+    expect_move("ann", "add cat after 5", "adds cat, and scores 0", "stonecatone")
   })
 }
 
 test "a word that's named as the ring changes is looked up when the move is judged" with scenarios {
   with_server(() => {
     start_game(["ann", "bob"])
-    expect_move("ann", "add cat after serpent", 0, "serpentcat")
+    expect_move("ann", "add cat after serpent", "adds cat, and scores 0", "serpentcat")
     _ = reply_to("bob", "pass")
     (_, heard) = simulate(
       only: [],
@@ -1080,14 +1108,14 @@ test "after a word that's on the ring twice is refused, wherever the ring starts
     }
 
     expect would_score("ann", "add owl after cat", 0)
-    expect_move("ann", "tighten serpent cat", 7, "serpentcat")
+    expect_move("ann", "tighten serpent cat", "tightens the serpent, and scores 7", "serpentcat")
   })
 }
 
 test "copies of a word count even if they overlap, or cross the join" with scenarios {
   with_server(words: "aba bab cat", () => {
     start_game(["ann"])
-    expect_move("ann", "add bab after 3 b", 2, "abab")
+    expect_move("ann", "add bab after 3 b", "adds bab, and scores 2", "abab")
     for word in ["cat", "bab"] {
       expect reply_to("ann", "add {word} after aba")
         == "Refused: aba is on the ring more than once. Use a number.\n"
@@ -1095,7 +1123,7 @@ test "copies of a word count even if they overlap, or cross the join" with scena
 
     expect reply_to("ann", "add zzz after aba")
       == "Refused: that word isn't on the host's list. Type words to see it.\n"
-    expect reply_to("ann", "add cat after 3").starts_with("ann adds cat, and scores 0.\n")
+    expect_move("ann", "add cat after 3", "adds cat, and scores 0", "abacatb")
   })
 }
 
