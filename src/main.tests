@@ -2,9 +2,9 @@
 // race can be repeated.
 import random
 import tasks
-import server/scenarios { checkpoint, close, send_sigterm, wait, write_bytes }
+import server/scenarios { close, wait, write_bytes }
 
-const greeting = "The Tightening Serpent. What's your name?\n"
+pub const greeting = "The Tightening Serpent. What's your name?\n"
 
 const few_words = "serpent trust toes pen cat dog rust"
 
@@ -13,7 +13,7 @@ const stone_words = "stone one nest cat next"
 
 // Runs the scene against a fresh server. An option that's left out isn't given to the server, which
 // then uses its own default.
-fn with_server(
+pub fn with_server(
   words: Str? = none,
   length: Int? = none,
   shrink: Int? = none,
@@ -33,11 +33,11 @@ fn with_server(
 }
 
 // Sends text on the named connection, which stays open, and returns what arrives within a second.
-fn send(connection: Str, text: Str) -> Text {
+pub fn send(connection: Str, text: Str) -> Text {
   write_bytes(connection, text, 1s).bytes().utf8_lossy()
 }
 
-fn receive(connection: Str) -> Text { send(connection, "") }
+pub fn receive(connection: Str) -> Text { send(connection, "") }
 
 // Types a line, and returns just what follows from it.
 fn reply_to(name: Str, line: Str) -> Text {
@@ -46,7 +46,7 @@ fn reply_to(name: Str, line: Str) -> Text {
 }
 
 // Makes a move that has to be announced with this outcome, and leave this ring.
-fn expect_move(name: Str, move: Str, outcome: Str, ring: Str) {
+pub fn expect_move(name: Str, move: Str, outcome: Str, ring: Str) {
   news = reply_to(name, move)
   expect news.starts_with("{name} {outcome}.\n") and news.contains("\nRing: {ring}\n")
 }
@@ -56,13 +56,13 @@ fn would_score(name: Str, move: Str, score: Int) -> Bool {
 }
 
 // Connects each of these players, and drops what they've been sent so far.
-fn enter(names: [Str]) {
+pub fn enter(names: [Str]) {
   for name in names { expect send(name, "{name}\n").contains("Welcome, {name}.") }
   for name in names { _ = receive(name) }
 }
 
 // Starts a game between these players, and drops what they've been sent so far.
-fn start_game(names: [Str]) {
+pub fn start_game(names: [Str]) {
   enter(names)
   expect send(names[0], "start\n").ends_with("It's {names[0]}'s turn.\n")
   for name in names { _ = receive(name) }
@@ -88,54 +88,10 @@ test "members hear who comes and goes" with scenarios {
   })
 }
 
-test "a name is free again once its connection drops" with scenarios {
-  with_server(() => {
-    enter(["ann"])
-    expect send("other", "ann\n") == "{greeting}That name is taken. Try another.\n"
-    close("ann")
-    wait(1s)
-    expect send("other", "ann\n").starts_with("Welcome, ann.")
-  })
-}
-
-test "a first line that isn't a name closes the connection" with scenarios {
-  with_server(() => {
-    name = each("", "ann lee", "a\u{1b}[2J", "é", "abcdefghijklmnopq")
-    reply = write_bytes("ann", "{name}\n", 1s)
-    expect reply.bytes() == "{greeting}A name is 1 to 16 letters or digits. Goodbye.\n"
-    expect reply.is_closed()
-  })
-}
-
-test "of clients that ask for one name at once, just one gets it" with scenarios {
-  with_server(() => {
-    replies = simulate(only: [], () => tasks.map_index(3, i => send("client-{i}", "ann\n")))
-    expect replies.count(reply => reply.contains("Welcome")) == 1
-    expect replies.count(reply => reply.contains("taken")) == 2
-  })
-}
-
 test "the room holds 32" with scenarios {
   with_server(() => {
     for i in 0..32 { enter(["p{i}"]) }
     expect send("late", "late\n") == "{greeting}The room is full. Goodbye.\n"
-  })
-}
-
-test "a line that's too long closes the connection" with scenarios {
-  with_server(() => {
-    enter(["ann"])
-    expect send("ann", "{"a".repeat(1025)}\n") == "That line is too long. Goodbye.\n"
-  })
-}
-
-test "a shutdown doesn't wait for an idle member" with scenarios {
-  with_server(() => {
-    enter(["ann"])
-    since = checkpoint()
-    send_sigterm()
-    expect since.exit_codes() == [0]
-    expect receive("ann") == "The server is shutting down. Goodbye.\n"
   })
 }
 
@@ -380,19 +336,6 @@ test "a move that races the clock either counts or is refused" with scenarios {
   })
 }
 
-test "a member who stops reading is dropped, and holds nobody up" with scenarios {
-  with_server(() => {
-    start_game(["ann"])
-    enter(["deaf"])
-
-    // The watcher's client is flooded, while the player's game goes on.
-    _ = write_bytes("deaf", "help\n".repeat(1000), 0s)
-    expect_move("ann", "add trust 7", "adds trust, and scores 1", "serpentrust")
-    wait(2m)
-    expect receive("ann") == "deaf has left.\n"
-  })
-}
-
 test "a player who stops reading in their own turn is dropped, and the turn moves on"
     with scenarios {
   with_server(() => {
@@ -446,34 +389,6 @@ test "the host's options set the length, the shrinking and the clock" with scena
   })
 }
 
-test "a client has a minute to give a name" with scenarios {
-  with_server(() => {
-    expect receive("ann") == greeting
-    wait(55s)
-    expect not write_bytes("ann", "", 1s).is_closed()
-    wait(10s)
-    expect write_bytes("ann", "", 1s).is_closed()
-  })
-}
-
-test "a member may be silent for two hours" with scenarios {
-  with_server(() => {
-    enter(["ann"])
-    wait(119m)
-    expect receive("ann") == ""
-    wait(2m)
-    expect receive("ann") == "You've been silent for too long. Goodbye.\n"
-  })
-}
-
-test "the longest name and the longest line are accepted" with scenarios {
-  with_server(() => {
-    name = "abcdefghijklmno9"
-    enter([name])
-    expect send(name, "{"who".pad_end(1024)}\n") == "Here: {name}\n"
-  })
-}
-
 test "each game, the next of three players goes first" with scenarios {
   with_server(words: few_words, () => {
     enter(["ann", "bob", "cy"])
@@ -485,15 +400,6 @@ test "each game, the next of three players goes first" with scenarios {
 
     // A finished game's words can be claimed in the next.
     expect send("ann", "words\n").ends_with("cat dog pen rust serpent toes trust\n")
-  })
-}
-
-test "a player may stop to think halfway through a line" with scenarios {
-  with_server(() => {
-    start_game(["ann", "bob"])
-    _ = send("ann", "add tr")
-    wait(2m)
-    expect send("ann", "ust 7\n").starts_with("ann adds trust")
   })
 }
 
@@ -523,25 +429,6 @@ test "players who each take nearly all their time stay connected for the round" 
       expect news.contains("{name} passes.")
       expect not news.contains("has left") and not news.contains("ran out of time")
     }
-  })
-}
-
-test "with long turns, a member may be silent for 32 of them" with scenarios {
-  with_server(turn_time: 10m, () => {
-    enter(["ann"])
-    _ = send("ann", each("", "wh"))
-    wait(319m)
-    expect receive("ann") == ""
-    wait(3m)
-    expect receive("ann") == "You've been silent for too long. Goodbye.\n"
-  })
-}
-
-test "half a name buys no more than the usual minute" with scenarios {
-  with_server(() => {
-    expect send("ann", "an") == greeting
-    wait(65s)
-    expect receive("ann") == "You've been silent for too long. Goodbye.\n"
   })
 }
 
