@@ -9,7 +9,7 @@ pub const greeting = "The Tightening Serpent. What's your name?\n"
 const few_words = "serpent trust toes pen cat dog rust"
 
 // On the first game's ring, nest can be read across the join.
-const stone_words = "stone one nest cat next"
+pub const stone_words = "stone one nest cat next"
 
 // Runs the scene against a fresh server. An option that's left out isn't given to the server, which
 // then uses its own default.
@@ -40,7 +40,7 @@ pub fn send(connection: Str, text: Str) -> Text {
 pub fn receive(connection: Str) -> Text { send(connection, "") }
 
 // Types a line, and returns just what follows from it.
-fn reply_to(name: Str, line: Str) -> Text {
+pub fn reply_to(name: Str, line: Str) -> Text {
   _ = receive(name)
   send(name, "{line}\n")
 }
@@ -74,26 +74,7 @@ fn start_with_rex(level: Str = "hard") {
   expect send("ann", "invite rex {level}\nstart\n").ends_with("It's ann's turn.\n")
 }
 
-fn watchers(count: Size) -> List<Text> { List.filled_by(count, i => "w{i}") }
-
-test "members hear who comes and goes" with scenarios {
-  with_server(() => {
-    expect receive("ann") == greeting
-    expect send("ann", " Ann\r\n").starts_with("Welcome, ann.")
-    enter(["bob"])
-    expect receive("ann") == "bob is here.\n"
-    expect send("ann", "\nWHO\n") == "Here: ann, bob\n"
-    expect send("bob", "quit\n") == "Goodbye.\n"
-    expect receive("ann") == "bob has left.\n"
-  })
-}
-
-test "the room holds 32" with scenarios {
-  with_server(() => {
-    for i in 0..32 { enter(["p{i}"]) }
-    expect send("late", "late\n") == "{greeting}The room is full. Goodbye.\n"
-  })
-}
+pub fn watchers(count: Size) -> List<Text> { List.filled_by(count, i => "w{i}") }
 
 test "a game starts from the host's first word, and the next from the second" with scenarios {
   with_server(words: few_words, length: 20, () => {
@@ -112,29 +93,6 @@ test "a game starts from the host's first word, and the next from the second" wi
     expect send("ann", "pass\n").ends_with("It's bob's turn.\n")
     expect send("bob", "pass\n").contains("Game over: a whole round went by without a move.")
     expect send("bob", "start\n").ends_with("trust 1-5\nScores: bob 0, ann 0\nIt's bob's turn.\n")
-  })
-}
-
-test "a latecomer watches, and a player who drops out gets their seat back" with scenarios {
-  with_server(() => {
-    start_game(["ann", "bob"])
-    expect send("cy", "cy\n").ends_with("Scores: ann 0, bob 0\nIt's ann's turn.\n")
-    expect send("cy", "pass\n").starts_with("Refused: you're watching")
-
-    close("ann")
-    wait(22s)
-    expect receive("bob").ends_with("Scores: ann 0 (away), bob 0\nIt's bob's turn.\n")
-    expect send("ann", "ann\n").ends_with("Scores: ann 0, bob 0\nIt's bob's turn.\n")
-  })
-}
-
-test "a game that all its players have left is over" with scenarios {
-  with_server(() => {
-    start_game(["ann"])
-    enter(["cy"])
-    _ = send("ann", "quit\n")
-    expect receive("cy").contains("Game over: all the players are away.")
-    expect send("cy", "start\n").ends_with("It's cy's turn.\n")
   })
 }
 
@@ -354,28 +312,6 @@ test "a player who stops reading in their own turn is dropped, and the turn move
   })
 }
 
-test "a player keeps their score while they're gone" with scenarios {
-  with_server(() => {
-    start_game(["ann", "bob"])
-    _ = send("ann", "add toes 7-1\n")
-    close("ann")
-    wait(22s)
-    expect send("bob", "add pen\n").ends_with("Scores: ann 2 (away), bob 0\nIt's bob's turn.\n")
-    expect send("ann", "ann\n").ends_with("Scores: ann 2, bob 0\nIt's bob's turn.\n")
-  })
-}
-
-test "when one player moves as the next one quits, the move counts and the third has the turn"
-    with scenarios {
-  with_server(() => {
-    start_game(["ann", "bob", "cy"])
-    lines = [("ann", "add trust 7\n"), ("bob", "quit\n"), ("dee", "dee\n")]
-    _ = simulate(only: [], () => tasks.map(lines, ((name, line)) => send(name, line)))
-    wait(5s)
-    expect send("cy", "board\n").ends_with("Scores: ann 1, bob 0 (away), cy 0\nIt's cy's turn.\n")
-  })
-}
-
 test "the host's options set the length, the shrinking and the clock" with scenarios {
   with_server(length: 16, shrink: 16, turn_time: 20s, () => {
     start_game(["ann", "bob"])
@@ -559,54 +495,6 @@ test "a broken-up word that's back on the ring is announced as already there" wi
   })
 }
 
-const room_is_full = "{greeting}The room is full. Goodbye.\n"
-
-test "a player who drops out gets back in, however many have come to watch" with scenarios {
-  with_server(words: stone_words, () => {
-    start_game(["ann", "bob", "cy"])
-    expect_move("ann", "add next 4-5", "adds next, and scores 2", "stonext")
-    close("ann")
-    wait(22s)
-    for name in watchers(29) { enter([name]) }
-    expect send("late", "late\n") == room_is_full
-    expect send("ann", "ann\n").contains("Scores: ann 2, bob 0, cy 0\n")
-
-    // The place is only kept until the game ends.
-    close("ann")
-    wait(22s)
-    for name in ["bob", "cy", "bob"] { _ = send(name, "pass\n") }
-    expect reply_to("cy", "pass").contains("Game over")
-    expect send("late-again", "late\n").contains("Welcome, late.")
-  })
-}
-
-test "when watchers race a player who quit for the last places, the player gets in" with scenarios {
-  with_server(() => {
-    start_game(["ann", "bob"])
-    _ = send("ann", "quit\n")
-    for name in watchers(29) { enter([name]) }
-    names = ["cy", "dee", "eve", "ann"]
-    replies = simulate(only: [], () => tasks.map(names, name => send("new-{name}", "{name}\n")))
-    expect replies[3].contains("Welcome, ann.")
-    expect replies.count(reply => reply == room_is_full) == 2
-    expect reply_to("bob", "who").split(',').count() == 32
-  })
-}
-
-test "no place is kept for a watcher, or a second one for a player who ran out of time"
-    with scenarios {
-  with_server(() => {
-    start_game(["ann", "bob"])
-    wait(3m)
-    expect receive("bob").starts_with("ann ran out of time")
-    for name in watchers(30) { enter([name]) }
-    _ = send("w0", "quit\n")
-    enter(["cy"])
-    expect reply_to("bob", "board").ends_with("It's bob's turn.\n")
-    expect send("w0-again", "w0\n") == room_is_full
-  })
-}
-
 // As in a dictionary, the opening word is one that's soon on the ring more than once.
 const banana_words = "a banana ban an"
 
@@ -680,18 +568,6 @@ test "computer players are invited and dismissed between games" with scenarios {
     for line in ["dismiss rex", "dismiss ann", "invite max", "invite ann"] {
       expect reply_to("ann", line) == "Refused: a game is under way.\n"
     }
-  })
-}
-
-test "computer players count among the 32" with scenarios {
-  with_server(() => {
-    for name in watchers(29) { enter([name]) }
-    _ = send("w0", "invite c1\ninvite c2\ninvite c3\n")
-    expect reply_to("w0", "invite c4") == "Refused: the room is full.\n"
-    expect send("late", "late\n") == room_is_full
-    _ = send("w1", "quit\n")
-    expect reply_to("w0", "invite c4").starts_with("c4 is here")
-    expect reply_to("w0", "invite c5") == "Refused: the room has 4 computer players already.\n"
   })
 }
 
@@ -1208,28 +1084,6 @@ test "when clients race the 20 seconds for a player's name, one of them gets the
     expect receive("ann").ends_with("bob is here.\n")
     expect send("ann", "who\n") == "Here: ann, bob\n"
     expect send("ann", "pass\n").ends_with("Scores: ann 0, bob 0\nIt's bob's turn.\n")
-  })
-}
-
-test "someone who invites and dismisses in a loop throws nobody out, and is always answered"
-    with scenarios {
-  with_server(() => {
-    enter(["ann", "bob"])
-    for _ in 0..10 {
-      replies = send("bob", "invite abcdefghijklmnop\ndismiss abcdefghijklmnop\n".repeat(500))
-      expect replies.count("is here") == 500 and replies.count("has left") == 500
-    }
-
-    expect send("ann", "who\n").ends_with("Here: ann, bob\n")
-  })
-}
-
-test "when 31 people come at once, whoever was alone is told of each" with scenarios {
-  with_server(() => {
-    enter(["ann"])
-    _ = tasks.map(watchers(31), name => send(name, "{name}\n"))
-    news = receive("ann")
-    expect news.count("\n") == 31 and watchers(31).all(name => news.contains("{name} is here.\n"))
   })
 }
 
