@@ -5,7 +5,7 @@ import server/scenarios { close, wait, write_bytes }
 
 pub const greeting = "The Tightening Serpent. What's your name?\n"
 
-const few_words = "serpent trust toes pen cat dog rust"
+pub const few_words = "serpent trust toes pen cat dog rust"
 
 // On the first game's ring, nest can be read across the join.
 pub const stone_words = "stone one nest cat next"
@@ -74,37 +74,6 @@ pub fn start_with_rex(level: Str = "hard") {
 }
 
 pub fn watchers(count: Size) -> List<Text> { List.filled_by(count, i => "w{i}") }
-
-test "a game starts from the host's first word, and the next from the second" with scenarios {
-  with_server(words: few_words, length: 20, () => {
-    enter(["ann", "bob"])
-    for line in ["pass", "add pen", "try add pen"] {
-      expect send("ann", "{line}\n") == "Refused: no game has started. Type start.\n"
-    }
-
-    opening = send("bob", "start\n")
-    expect opening.contains("Round 1. The serpent has 7 letters and is allowed 20")
-    expect opening.ends_with("Claimed: serpent 1-7\nScores: ann 0, bob 0\nIt's ann's turn.\n")
-    expect receive("ann") == opening
-
-    expect send("bob", "start\n") == "Refused: a game is under way.\n"
-    expect send("bob", "pass\n") == "Refused: it isn't your turn.\n"
-    expect send("ann", "pass\n").ends_with("It's bob's turn.\n")
-    expect send("bob", "pass\n").contains("Game over: a whole round went by without a move.")
-    expect send("bob", "start\n").ends_with("trust 1-5\nScores: bob 0, ann 0\nIt's bob's turn.\n")
-  })
-}
-
-test "when several start a game at once, there's one game" with scenarios {
-  with_server(() => {
-    names = ["ann", "bob", "cy"]
-    enter(names)
-    replies = simulate(only: [], () => tasks.map(names, name => send(name, "start\n")))
-    for i, name in names {
-      expect (replies[i] + receive(name)).count("starts a game") == 1
-    }
-  })
-}
 
 test "a whole game, until the serpent chokes" with scenarios {
   with_server(words: few_words, length: 20, () => {
@@ -246,137 +215,6 @@ test "README's session goes as it says" with scenarios {
 
       """
     expect reply_to("bob", "add owl after 9") == "Refused: that would lose toes.\n"
-  })
-}
-
-test "a silent player loses the turn after three minutes, and is skipped until they speak"
-    with scenarios {
-  with_server(() => {
-    start_game(["ann", "bob"])
-    wait(170s)
-    _ = send("ann", "board\nadd cow 1\n")  // Neither of these buys more time.
-    expect receive("bob") == ""
-    wait(10s)
-    news = receive("bob")
-    expect news.starts_with("ann ran out of time")
-    expect news.ends_with("Scores: ann 0 (away), bob 0\nIt's bob's turn.\n")
-
-    wait(170s)
-    expect send("bob", "add trust 7\n").ends_with("It's bob's turn.\n")
-    expect reply_to("ann", "add pen") == "Refused: it isn't your turn.\n"
-    wait(170s)
-    expect send("bob", "add pen\n").ends_with("Scores: ann 0, bob 1\nIt's ann's turn.\n")
-  })
-}
-
-test "a player who's alone isn't timed until someone comes" with scenarios {
-  with_server(() => {
-    start_game(["ann"])
-    wait(10m)
-    expect send("bob", "bob\n").ends_with("It's ann's turn.\n")
-    wait(170s)
-    expect receive("bob") == ""
-    wait(15s)
-    expect receive("bob").contains("Game over: all the players are away.")
-  })
-}
-
-test "a move that races the clock either counts or is refused" with scenarios {
-  with_server(() => {
-    start_game(["ann", "bob"])
-    wait(176s + 500ms * each(0..8))
-    _ = simulate(only: [], () => send("ann", "add trust 7\n"))
-    wait(5s)
-    news = receive("bob")
-    expect news.contains("ann adds trust") != news.contains("ann ran out of time")
-    expect news.count("It's bob's turn.") == 1 and not news.contains("bob ran out")
-  })
-}
-
-test "the host's options set the length, the shrinking and the clock" with scenarios {
-  with_server(length: 16, shrink: 16, turn_time: 20s, () => {
-    start_game(["ann", "bob"])
-    expect send("ann", "add pen\n").contains("is allowed 16: 9 to spare.")
-    wait(17s)
-    expect receive("ann") == ""
-    wait(4s)
-    expect receive("ann").contains("Game over: the serpent can't get any tighter.")
-    expect send("ann", "try add trust 7\n")
-      == "Refused: the game is over. Type start to play again.\n"
-  })
-}
-
-test "each game, the next of three players goes first" with scenarios {
-  with_server(words: few_words, () => {
-    enter(["ann", "bob", "cy"])
-    for order in [["ann", "bob", "cy"], ["bob", "cy", "ann"], ["cy", "ann", "bob"]] {
-      expect send("ann", "start\n")
-        .ends_with("Scores: {order[0]} 0, {order[1]} 0, {order[2]} 0\nIt's {order[0]}'s turn.\n")
-      for name in order { _ = send(name, "pass\n") }
-    }
-
-    // A finished game's words can be claimed in the next.
-    expect send("ann", "words\n").ends_with("cat dog pen rust serpent toes trust\n")
-  })
-}
-
-test "a turn may take over two hours, if the host allows that" with scenarios {
-  with_server(turn_time: 3h, () => {
-    start_game(["ann", "bob"])
-    wait(150m)
-    expect_move("ann", "add trust 7", "adds trust, and scores 1", "serpentrust")
-    expect receive("bob").ends_with("It's bob's turn.\n")
-  })
-}
-
-// Only the turn's clock may hurry a player, however slow the others are and whatever has been
-// typed.
-test "players who each take nearly all their time stay connected for the round" with scenarios {
-  (turn_time, count) = each((2m, 1), (3m, 32), (5m, 32), (70m, 2), (3h, 3))
-  typed_early = each("", "pa", "pass")
-  with_server(turn_time: turn_time, () => {
-    names = List.filled_by(count, i => "p{i}")
-    enter(names)
-    _ = write_bytes(names[0], "start\n", 0s)
-    for name in names { _ = write_bytes(name, typed_early, 0s) }
-
-    for name in names {
-      wait(turn_time - 10s)
-      news = send(name, "pass\n".trim_prefix(typed_early))
-      expect news.contains("{name} passes.")
-      expect not news.contains("has left") and not news.contains("ran out of time")
-    }
-  })
-}
-
-// Plays a game of passes among these players, and returns who went first.
-fn pass_a_game(names: [Str]) -> Text {
-  _ = send(names[0], "start\n")
-  first = names.first_where(name => send(name, "board\n").ends_with("It's {name}'s turn.\n"))
-  for _ in names {
-    for name in names { _ = send(name, "pass\n") }
-  }
-
-  first else panic("someone has the turn")
-}
-
-test "a newcomer doesn't let the same player go first again" with scenarios {
-  with_server(() => {
-    enter(["ann", "bob"])
-    for first in ["ann", "bob", "ann"] { expect pass_a_game(["ann", "bob"]) == first }
-    enter(["cy"])
-    expect pass_a_game(["ann", "bob", "cy"]) == "bob"
-  })
-}
-
-test "when someone leaves between games, the next player still goes first" with scenarios {
-  with_server(() => {
-    names = ["ann", "bob", "cy"]
-    enter(names)
-    for first in ["ann", "bob"] { expect pass_a_game(names) == first }
-    leaver = each("ann", "bob")
-    _ = send(leaver, "quit\n")
-    expect pass_a_game(names.filter(name => name != leaver)) == "cy"
   })
 }
 
@@ -868,12 +706,5 @@ test "copies of a word count even if they overlap, or cross the join" with scena
     expect reply_to("ann", "add zzz after aba")
       == "Refused: that word isn't on the host's list. Type words to see it.\n"
     expect_move("ann", "add cat after 3", "adds cat, and scores 0", "abacatb")
-  })
-}
-
-test "a list whose lines end in CR alone has all its words" with scenarios {
-  with_server(words: "cat\rdog\r# more\rowl\rhen\r", () => {
-    enter(["ann"])
-    expect send("ann", "words\n") == "cat dog hen owl\n"
   })
 }
