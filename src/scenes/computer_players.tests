@@ -181,3 +181,18 @@ test "when the last player quits as a computer player moves, nothing follows the
     expect news.ends_with("Type start to play again.\n") and news.count("rex plays") <= 1
   })
 }
+
+test "a computer player takes a worse place for a word whose best is above its level"
+    with scenarios {
+  with_server(words: "stone onerous", () => {
+    level = each("medium", "easy")
+    start_with_rex(level)
+    news = reply_to("ann", "pass")
+    if level == "medium" {
+      expect news.contains("rex plays: add onerous 3-4\nrex adds onerous, and scores 2.\n")
+      expect news.contains("Ring: stonerouse\n")
+    } else {
+      expect news.contains("rex adds onerous, and scores 1.\n")
+    }
+  })
+}

@@ -116,3 +116,30 @@ test "an add that spares a longer opening word leaves that copy at 1" with scena
     expect reply_to("ann", move).contains("Ring: {ring}\n")
   })
 }
+
+test "an add that writes nothing only claims a word that's there, and still readable"
+    with scenarios {
+  with_server(() => {
+    start_game(["ann"])
+    expect reply_to("ann", "add cat after 3 -")
+      == "Refused: your word wouldn't be readable on the ring.\n"
+    expect reply_to("ann", "add pen 3 -") == "Refused: that would lose serpent.\n"
+    news = reply_to("ann", "add pen after 3 -")
+    expect news.starts_with("ann claims pen, which was already there, and scores 0.\n")
+    expect news.contains("Ring: serpent\nClaimed: serpent 1-7, pen 4-6\n")
+  })
+}
+
+test "a move with several faults is refused for the first, when it's tried too" with scenarios {
+  with_server(() => {
+    start_game(["ann"])
+    too_many = "x".repeat(17)
+    (move, reason) = each(
+      ("add zzz after 99 {too_many}", "that word isn't on the host's list. Type words to see it."),
+      ("add serpent after 99 {too_many}", "the ring has no letter with that number."),
+      ("add serpent after 3 {too_many}", "a move may replace up to 8 letters, and write up to 16."),
+      ("add serpent after 3 x", "that word is already claimed."),
+    )
+    for line in [move, "try {move}"] { expect reply_to("ann", line) == "Refused: {reason}\n" }
+  })
+}

@@ -2,7 +2,7 @@
 // lost connection is given.
 import tasks
 import server/scenarios { close, wait }
-import ../main { enter, greeting, receive, send, start_game, watchers, with_server }
+import ../main { enter, greeting, receive, reply_to, send, start_game, watchers, with_server }
 
 test "members hear who comes and goes" with scenarios {
   with_server(() => {
@@ -80,5 +80,19 @@ test "when one player moves as the next one quits, the move counts and the third
     _ = simulate(only: [], () => tasks.map(lines, ((name, line)) => send(name, line)))
     wait(5s)
     expect send("cy", "board\n").ends_with("Scores: ann 1, bob 0 (away), cy 0\nIt's cy's turn.\n")
+  })
+}
+
+test "a player who quit can still win, and their name is then free for a computer player"
+    with scenarios {
+  with_server(() => {
+    start_game(["ann", "bob"])
+    _ = send("ann", "add toes 7-1\nquit\n")
+    _ = reply_to("bob", "pass")
+    ending = reply_to("bob", "pass")
+    expect ending.contains("Scores: ann 2 (away), bob 0\nGame over: ")
+    expect ending.contains("ann wins!")
+    expect reply_to("bob", "invite ann") == "ann is here, played by the computer (medium).\n"
+    expect reply_to("bob", "start").ends_with("Scores: bob 0, ann 0\nIt's bob's turn.\n")
   })
 }

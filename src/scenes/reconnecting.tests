@@ -2,7 +2,9 @@
 import random
 import tasks
 import server/scenarios { close, wait, write_bytes }
-import ../main { enter, greeting, receive, reply_to, send, start_game, start_with_rex, with_server }
+import ../main {
+  enter, expect_move, greeting, receive, reply_to, send, start_game, start_with_rex, with_server,
+}
 
 fn lost_connection(name: Str) -> Text {
   "{name} has lost the connection, and has 20 seconds to come back.\n"
@@ -217,4 +219,30 @@ test "a game goes just the same whether its players drop for a while or only fal
   seed: u32,
 ) with scenarios {
   expect boards_seen(seed, drops: true) == boards_seen(seed, drops: false)
+}
+
+test "a player who's cut off for too long a line has the 20 seconds too" with scenarios {
+  with_server(() => {
+    start_game(["ann", "bob"])
+    expect send("ann", "{"a".repeat(1025)}\n") == "That line is too long. Goodbye.\n"
+    expect receive("bob") == lost_connection("ann")
+    close("ann")
+    enter(["ann"])
+    expect_move("ann", "add toes 7-1", "adds toes, and scores 2", "serpentoe")
+  })
+}
+
+test "when both players drop, the game goes on for the one who's back in time" with scenarios {
+  with_server(() => {
+    start_game(["ann", "bob"])
+    _ = send("ann", "add toes 7-1\n")
+    for name in ["ann", "bob"] { close(name) }
+    wait(10s)
+    expect send("bob", "bob\n").ends_with("Scores: ann 2, bob 0\nIt's bob's turn.\n")
+    wait(8s)
+    expect receive("bob") == ""
+    wait(2s)
+    expect receive("bob") == "ann has left.\n"
+    expect send("bob", "add pen\n").ends_with("Scores: ann 2 (away), bob 0\nIt's bob's turn.\n")
+  })
 }

@@ -74,3 +74,20 @@ test "players who each take nearly all their time stay connected for the round" 
     }
   })
 }
+
+test "a mistyped line doesn't bring back a player who ran out of time, but a command does"
+    with scenarios {
+  with_server(turn_time: 3s, () => {
+    enter(["ann", "bob"])
+    _ = send("ann", "start\n")
+    wait(3s)
+    expect receive("ann").starts_with("ann ran out of time")
+    for line in ["try pass", "words 4", "start now"] {
+      expect send("ann", "{line}\n") == "That isn't a command. Type help.\n"
+    }
+
+    expect reply_to("bob", "board").ends_with("Scores: ann 0 (away), bob 0\nIt's bob's turn.\n")
+    _ = send("ann", "who\n")
+    expect send("bob", "board\n").ends_with("Scores: ann 0, bob 0\nIt's bob's turn.\n")
+  })
+}
