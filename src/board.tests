@@ -1,8 +1,4 @@
-fn span(first: Int, last: Int) -> Span { Span { first, last } }
-
-fn over(word: Str, first: Int, last: Int) -> Move { :add(word, :over(span(first, last)), word) }
-
-fn after(word: Str, position: Int) -> Move { :add(word, :after(position), word) }
+import ./helpers { after, over, span }
 
 fn board_of(letters: Str, take claimed: List<Text>) -> Board {
   require claimed.size > 0, claimed.all(word => can_read(letters.bytes, word.bytes))

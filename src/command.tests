@@ -1,4 +1,4 @@
-fn span(first: Int, last: Int) -> Span { Span { first, last } }
+import ./helpers { span }
 
 expect parse("add trust 7") == :play(:add("trust", :over(span(7, 7)), "trust"))
 expect parse("  ADD  Toes\t7-1 ") == :play(:add("toes", :over(span(7, 1)), "toes"))

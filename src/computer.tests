@@ -1,10 +1,10 @@
 import random
 import ./command
-import ./game { Length, Setup, Shrink }
-import ./words
+import ./game { Length, Shrink }
+import ./helpers { setup_of }
 
 fn new_game(list: Str, length: Length = 60, shrink: Shrink = 3) -> Game {
-  Game(Setup { words: Frozen.of(words.parse(list)), length, shrink }, ["ann", "rex"], 0)
+  Game(setup_of(list, length, shrink), ["ann", "rex"], 0)
 }
 
 // These lines have only numbers, which mean the same in any game.

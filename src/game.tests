@@ -1,13 +1,8 @@
-import ./move { Span }
+import ./helpers { after, over, setup_of, span }
 
 fn new_game(length: Length, shrink: Shrink) -> Game {
-  list = words.parse("serpent trust toes pen cat dog elephant")
-  Game(Setup { words: Frozen.of(list), length, shrink }, ["ann", "bob", "cy"], 0)
+  Game(setup_of("serpent trust toes pen cat dog elephant", length, shrink), ["ann", "bob", "cy"], 0)
 }
-
-fn over(word: Str, first: Int, last: Int) -> Move { :add(word, :over(Span { first, last }), word) }
-
-fn after(word: Str, position: Int) -> Move { :add(word, :after(position), word) }
 
 fn Game.pass_round(edit self) {
   round = @progress.round
@@ -44,7 +39,7 @@ test "a ring that's too long has one round in which to be tightened" {
   expect game.board.ring.size == 15 and game.progress.limit == 13 and not game.is_over()
 
   // One letter less isn't enough.
-  pieces = [Span { first: 1, last: 7 }, Span { first: 13, last: 15 }, Span { first: 8, last: 12 }]
+  pieces = [span(1, 7), span(13, 15), span(8, 12)]
   expect game.play("ann", :tighten(pieces)) == 1
   expect game.play("bob", :add("pen", :after(1), "")) fails :illegal(:too_long(14))
   game.pass_round()
@@ -56,7 +51,7 @@ test "a ring that's brought within the limit in time lives on" {
   var game = new_game(16, 5)
   _ = game.play("ann", after("trust", 7))
   game.pass_round()
-  expect game.play("ann", :tighten([Span { first: 1, last: 7 }, Span { first: 8, last: 12 }])) == 1
+  expect game.play("ann", :tighten([span(1, 7), span(8, 12)])) == 1
   game.pass_round()
   expect game.progress == Progress { round: 3, limit: 6 }
 }

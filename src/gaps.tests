@@ -1,3 +1,4 @@
+import ./helpers { span }
 import ./shelf { Shelf }
 
 test "a word fits the gaps where it restores what they cut" {
@@ -5,8 +6,7 @@ test "a word fits the gaps where it restores what they cut" {
   found = gaps_of(Board("stone")).filter(gap => shelf.first_completing(gap.rest, gap.cut) == 0)
 
   // These make stonenext, stonexte and stonext.
-  expect found.map(gap => gap.place)
-    == [:after(5), :over(Span { first: 4, last: 4 }), :over(Span { first: 4, last: 5 })]
+  expect found.map(gap => gap.place) == [:after(5), :over(span(4, 4)), :over(span(4, 5))]
 }
 
 expect outermost(["one", "stone", "nest", "to", "cat"]) == ["stone", "nest", "cat"]

@@ -1,4 +1,4 @@
-fn span(first: Int, last: Int) -> Span { Span { first, last } }
+import ./helpers { span }
 
 fn applied(ring: Str, move: Move) -> Text { move.apply(ring.bytes, 5).utf8_lossy() }
 

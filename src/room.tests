@@ -1,10 +1,27 @@
 import random
-import ./words
+import ./helpers { after, over, setup_of }
+
+// A room that these people have entered, in this order.
+fn room_with(
+  names: [Str],
+  words: Str = "cat dog",
+  length: game.Length = 20,
+  turn_time: TurnTime = 1m,
+) -> Room {
+  var room = Room(setup_of(words, length, shrink: 1), turn_time), tx = Tx.for_test()
+  for name in names { _ = room.enter(edit tx, name) }
+  room
+}
+
+// Returns what the member is sent for typing this line.
+fn Room.reply_to(edit self, name: Str, line: Str) -> Text {
+  var tx = Tx.for_test()
+  @obey(edit tx, name, command.parse(line))
+  @take_outbox(name).text
+}
 
 test "an outbox that isn't emptied stops growing, and ends its connection" {
-  setup = Setup { words: Frozen.of(words.parse("cat dog")), length: 20, shrink: 1 }
-  var room = Room { setup, turn_time: 1m }, tx = Tx.for_test()
-  for name in ["ann", "deaf"] { _ = room.enter(edit tx, name) }
+  var room = room_with(["ann", "deaf"]), tx = Tx.for_test()
   for _ in 0..300 {
     room.tell_everyone(edit tx, "a".repeat(1000))
     expect not room.take_outbox("ann").is_last
@@ -44,9 +61,7 @@ fn Room.come_or_go(edit self, edit rng: random.Rng) -> Text {
 test "however people come and go, a slow reader keeps up, and only misses what's beyond 100 a second" (
   seed: u32,
 ) {
-  setup = Setup { words: Frozen.of(words.parse("cat dog")), length: 20, shrink: 1 }
-  var room = Room(setup, 1h), tx = Tx.for_test(), rng = random.new(seed)
-  for name in ["ann", "cy", "bob"] { _ = room.enter(edit tx, name) }
+  var room = room_with(["ann", "cy", "bob"], turn_time: 1h), rng = random.new(seed)
   if rng.below(2) == 0 { _ = room.reply_to("ann", "start") }
   _ = room.take_outbox("ann")
   _ = tasks.sleep(1s)
@@ -88,14 +103,10 @@ test "however people come and go, a slow reader keeps up, and only misses what's
 // ann has passed, and it's rex's turn. A scene can't stop there, since thinking takes no time in
 // one.
 fn room_with_rex_to_move() -> Room {
-  setup = Setup { words: Frozen.of(words.parse("stone next nest")), length: 20, shrink: 1 }
-  var room = Room(setup, 1m), tx = Tx.for_test()
-  _ = room.enter(edit tx, "ann")
+  var room = room_with(["ann"], words: "stone next nest")
   for line in ["invite rex", "start", "pass"] { _ = room.reply_to("ann", line) }
   room
 }
-
-const next_over_ne = Move.add("next", :over(move.Span { first: 4, last: 5 }), "next")
 
 test "people come, go and are answered in a computer player's turn, which isn't timed" {
   var room = room_with_rex_to_move(), tx = Tx.for_test()
@@ -108,7 +119,7 @@ test "people come, go and are answered in a computer player's turn, which isn't 
   expect room.reply_to("ann", "board").ends_with("Scores: ann 0, rex 0\nIt's rex's turn.\n")
 
   _ = tasks.sleep(4s)
-  room.finish_computer_turn(edit tx, turn, next_over_ne)
+  room.finish_computer_turn(edit tx, turn, over("next", 4, 5))
   expect room.take_outbox("ann").text.starts_with("rex plays: add next 4-5\nrex adds next")
   expect room.turn_deadline == Clock.monotonic() + 1m
 }
@@ -134,14 +145,14 @@ test "a move that was being worked out when the game ended is never made" {
   }
 
   board = room.reply_to("bob", "board")
-  room.finish_computer_turn(edit tx, turn, each(some(next_over_ne), none))
+  room.finish_computer_turn(edit tx, turn, each(some(over("next", 4, 5)), none))
   expect room.reply_to("bob", "board") == board
 }
 
 test "a computer player's illegal move would only be a pass" {
   var room = room_with_rex_to_move(), tx = Tx.for_test()
   turn = room.computer_turn() else panic("it's rex's turn")
-  room.finish_computer_turn(edit tx, turn, Move.add("next", :after(2), "next"))
+  room.finish_computer_turn(edit tx, turn, after("next", 2))
   expect room.take_outbox("ann").text.starts_with("rex passes.\n")
 }
 
@@ -325,13 +336,6 @@ fn Model.deed(self, name: Str, proposal: Proposal) -> Text {
   if @broken_up.has((name, word)) { "adds {word}, which they broke up" } else { "adds {word}" }
 }
 
-// Returns what the member is sent for typing this line.
-fn Room.reply_to(edit self, name: Str, line: Str) -> Text {
-  var tx = Tx.for_test()
-  @obey(edit tx, name, command.parse(line))
-  @take_outbox(name).text
-}
-
 // Returns the rest of the line that has this label.
 fn shown(reply: Str, label: Str) -> Text {
   line = reply.lines().first_where(line => line.starts_with(label)) else panic("no {label}")
@@ -339,10 +343,8 @@ fn shown(reply: Str, label: Str) -> Text {
 }
 
 test "players are told what a plain model of the ring would tell them" (seed: u32) {
-  setup = Setup { words: Frozen.of(words.parse(model_words.join(" "))), length: 16, shrink: 1 }
-  var room = Room(setup, 1m), tx = Tx.for_test(), rng = random.new(seed)
-  names: List<Text> = ["ann", "bob"]
-  for name in names { _ = room.enter(edit tx, name) }
+  names = ["ann", "bob"]
+  var room = room_with(names, words: model_words.join(" "), length: 16), rng = random.new(seed)
   _ = room.reply_to("ann", "start")
   _ = room.take_outbox("bob")
 

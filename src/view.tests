@@ -1,16 +1,13 @@
 import ./command
-import ./game { Setup }
-import ./move { Span }
-import ./words
+import ./helpers { after, over, setup_of }
 
 fn new_game() -> Game {
-  list = words.parse("serpent constellation toes")
-  Game(Setup { words: Frozen.of(list), length: 22, shrink: 4 }, ["ann", "bob"], 0)
+  Game(setup_of("serpent constellation toes", length: 22, shrink: 4), ["ann", "bob"], 0)
 }
 
 test "the picture numbers the letters, and shows a word that crosses the join" {
   var played = new_game()
-  _ = played.play("ann", :add("toes", :over(Span { first: 7, last: 1 }), "toes"))
+  _ = played.play("ann", over("toes", 7, 1))
   expect picture(played) == """
 
     Round 1. The serpent has 9 letters and is allowed 22: 13 to spare.
@@ -27,7 +24,7 @@ test "the picture numbers the letters, and shows a word that crosses the join" {
 
 test "a long ring takes more rows, and the picture warns when it's too long" {
   var played = new_game()
-  _ = played.play("ann", :add("constellation", :after(7), "constellation"))
+  _ = played.play("ann", after("constellation", 7))
   played.set_away("bob", true)
   expect picture(played) == """
 
