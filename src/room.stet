@@ -213,6 +213,11 @@ pub fn new(take setup: Setup, turn_time: TurnTime) -> SharedState<Room> {
   shared_state.new(Room(setup, turn_time), Room.visit_tables)
 }
 
+// The latest game, unless it's over.
+fn Room.game_under_way(self) -> edit Game? {
+  if edit @game is some(latest) and not latest.is_over() { latest } else { none }
+}
+
 // Is woken when something is added to this member's outbox.
 pub fn output_for(name: Str) -> tasks.Notify { output_added.derive_from_text(name) }
 
@@ -323,11 +328,8 @@ fn Room.has_place_for(self, name: Str) -> Bool {
 fn Room.seated_names(self) -> List<Text> {
   claim result == @seated()
 
-  if @game is some(current) and not current.is_over() {
-    current.players.map(player => player.name)
-  } else {
-    []
-  }
+  current = @game_under_way() else return []
+  current.players.map(player => player.name)
 }
 
 // The connection has ended, other than by `quit`.
@@ -468,7 +470,7 @@ table GuestRefusal   | reason: Str {
 }
 
 fn Room.check_between_games(self) {
-  if @game is some(last) and not last.is_over() { fail GameUnderWay {} }
+  if @game_under_way() is not none { fail GameUnderWay {} }
 }
 
 fn Room.invite(edit self, edit tx: Tx, name: Str, level: Level, typed_by: Str) {
@@ -547,7 +549,7 @@ fn Room.preview(edit self, edit tx: Tx, name: Str, request: Request) {
 }
 
 fn Room.show_words(edit self, edit tx: Tx, name: Str, containing: Str) {
-  claimed = if @game is some(current) and not current.is_over() {
+  claimed = if @game_under_way() is some(current) {
     Set.of(current.board.claimed)
   } else {
     Set<Text>()
@@ -566,8 +568,7 @@ fn Room.pass(edit self, edit tx: Tx, name: Str) {
 }
 
 fn Room.set_away(edit self, edit tx: Tx, name: Str, is_away: Bool) {
-  edit current = @game else return
-  if current.is_over() { return }
+  edit current = @game_under_way() else return
   before = current.progress
   current.set_away(name, is_away)
   if current.progress == before { return }
@@ -607,8 +608,7 @@ fn Room.update_clock(edit self) {
   }
 
   is_timed = @people().size > 1
-    and @game is some(current)
-    and not current.is_over()
+    and @game_under_way() is some(current)
     and current.current_player().level is none
   @turn_deadline = if is_timed {
     @turn_deadline else (Clock.monotonic() + @turn_time)

@@ -11,16 +11,14 @@ fn Room.computer_turn(self) -> Turn? {
     @is_waiting_for(turn) and @game is some(current) and identical(turn.game, current)
   }
 
-  current = try @game
-  if current.is_over() { return none }
+  current = try @game_under_way()
   Turn { game_number: @games_started, game: current, level: try current.current_player().level }
 }
 
 fn Room.is_waiting_for(self, turn: Turn) -> Bool {
   @games_started == turn.game_number
-    and @game is some(current)
+    and @game_under_way() is some(current)
     and current.progress == turn.game.progress
-    and not current.is_over()
     and current.current_player().level == turn.level
 }
 
