@@ -12,7 +12,7 @@ import ./move { Move, Request }
 import ./view
 
 pub const max_members = 32
-const max_computers = 4
+pub const max_computers = 4
 const max_outbox_size = 256 << 10  // A member who falls further behind than this is disconnected.
 const time_to_come_back = 20s      // for a player whose connection is lost
 const clock_tick = 1s
@@ -396,6 +396,15 @@ pub fn Room.leave(edit self, edit tx: Tx, name: Str) {
   @update_clock()
 }
 
+// Why the room refuses a command. A game has its own reasons, and view.stet words both kinds.
+pub type Refusal =
+  | no_game
+  | game_under_way
+  | name_taken
+  | too_many_computers
+  | room_full
+  | no_such_computer
+
 pub fn Room.obey(edit self, edit tx: Tx, name: Str, command: Command) {
   require @names.has(name), not @computers.has(name)
   claim @has_marked(old self, name, false)
@@ -449,37 +458,25 @@ pub fn Room.obey(edit self, edit tx: Tx, name: Str, command: Command) {
     }
   } catch e {
     reason = match e {
-      NoGame(_) => "no game has started. Type start."
-      GameUnderWay(_) => "a game is under way."
-      GuestRefusal(refusal) => refusal.reason
-      game.Refusal(refusal) => view.refusal(refusal)
+      Refusal(refusal) => view.room_refusal(refusal)
+      game.Refusal(refusal) => view.game_refusal(refusal)
     }
 
     @tell(edit tx, name, "Refused: {reason}")
   }
 }
 
-type NoGame {}
-type GameUnderWay {}
-
-table GuestRefusal   | reason: Str {
-  name_taken         | "that name is taken."
-  too_many_computers | "the room has 4 computer players already."
-  room_full          | "the room is full."
-  no_such_computer   | "no computer player has that name."
-}
-
 fn Room.check_between_games(self) {
-  if @game_under_way() is not none { fail GameUnderWay {} }
+  if @game_under_way() is not none { fail Refusal.game_under_way }
 }
 
 fn Room.invite(edit self, edit tx: Tx, name: Str, level: Level, typed_by: Str) {
   claim if (old self).is_in_order() and not (old @names).is_empty() { @is_in_order() }
 
   @check_between_games()
-  if @names.has(name) { fail GuestRefusal.name_taken }
-  if @computers.size >= max_computers { fail GuestRefusal.too_many_computers }
-  if not @has_place_for(name) { fail GuestRefusal.room_full }
+  if @names.has(name) { fail Refusal.name_taken }
+  if @computers.size >= max_computers { fail Refusal.too_many_computers }
+  if not @has_place_for(name) { fail Refusal.room_full }
   @names.push(name)
   @computers[name] = level
   @tell_of_visit(edit tx, "{name} is here, played by the computer ({level.name}).", typed_by)
@@ -489,7 +486,7 @@ fn Room.dismiss(edit self, edit tx: Tx, name: Str, typed_by: Str) {
   claim if (old self).is_in_order() { @is_in_order() }
 
   @check_between_games()
-  if @computers.swap_remove(name) is none { fail GuestRefusal.no_such_computer }
+  if @computers.swap_remove(name) is none { fail Refusal.no_such_computer }
   @names.retain(other => other != name)
   @tell_of_visit(edit tx, "{name} has left.", typed_by)
 }
@@ -527,7 +524,7 @@ fn Room.next_to_go_first(self) -> Size {
 
 // Someone who can't move now is told so, whatever words they named.
 fn Room.move_for(self, name: Str, request: Request) -> Move {
-  current = @game else fail NoGame {}
+  current = @game else fail Refusal.no_game
   current.check_turn(name)
   current.move_for(request)
 }
@@ -535,7 +532,7 @@ fn Room.move_for(self, name: Str, request: Request) -> Move {
 fn Room.play(edit self, edit tx: Tx, name: Str, move: Move) {
   claim if (old self).is_in_order() { @is_in_order() }
 
-  edit current = @game else fail NoGame {}
+  edit current = @game else fail Refusal.no_game
   before = current.board
   history = current.history_of(name)
   score = current.play(name, move)
@@ -543,7 +540,7 @@ fn Room.play(edit self, edit tx: Tx, name: Str, move: Move) {
 }
 
 fn Room.preview(edit self, edit tx: Tx, name: Str, request: Request) {
-  current = @game else fail NoGame {}
+  current = @game else fail Refusal.no_game
   (board, score) = current.preview(name, current.move_for(request))
   @tell(edit tx, name, view.preview(board, score))
 }
@@ -562,7 +559,7 @@ fn Room.show_words(edit self, edit tx: Tx, name: Str, containing: Str) {
 fn Room.pass(edit self, edit tx: Tx, name: Str) {
   claim if (old self).is_in_order() { @is_in_order() }
 
-  edit current = @game else fail NoGame {}
+  edit current = @game else fail Refusal.no_game
   current.pass(name)
   @announce(edit tx, "{name} passes.")
 }

@@ -1,9 +1,10 @@
-// Everything about a game that's put into words for the players.
+// Puts into words for the players a game, its moves, who is here, and every refusal of a command.
 import ./board { Board }
 import ./game { Ending, Game, Level }
 import ./history { History }
 import ./move { Move, max_replaced, max_written }
 import ./ring
+import ./room { max_computers }
 
 const letters_per_row = 18
 const words_per_row = 10
@@ -49,10 +50,10 @@ fn letters(count: Int) -> Text { count.with_noun("letter", "letters") }
 pub fn picture(game: Game) -> Text {
   size = game.board.ring.size
   limit = game.progress.limit
-  room = if size > limit { "{size - limit} too many!" } else { "{limit - size} to spare." }
+  slack = if size > limit { "{size - limit} too many!" } else { "{limit - size} to spare." }
   """
 
-    Round {game.progress.round}. The serpent has {letters(size)} and is allowed {limit}: {room}
+    Round {game.progress.round}. The serpent has {letters(size)} and is allowed {limit}: {slack}
 
     {numbered(game.board.ring)}
 
@@ -177,7 +178,18 @@ pub fn word_list(words: [Text]) -> Text {
   rows.join("\n")
 }
 
-pub fn refusal(reason: game.Refusal) -> Text {
+pub fn room_refusal(reason: room.Refusal) -> Text {
+  match reason {
+    :no_game => "no game has started. Type start."
+    :game_under_way => "a game is under way."
+    :name_taken => "that name is taken."
+    :too_many_computers => "the room has {max_computers} computer players already."
+    :room_full => "the room is full."
+    :no_such_computer => "no computer player has that name."
+  }
+}
+
+pub fn game_refusal(reason: game.Refusal) -> Text {
   match reason {
     :game_over => "the game is over. Type start to play again."
     :not_playing => "you're watching this game. You'll be in the next."
