@@ -57,9 +57,7 @@ pub type Game {
   // All together, the points never come to more than the ring really saves.
   claim @players.sum(player => player.score) <= @board.letters_saved()
   // A name stands for one seat.
-  claim every i in 0..@players.size {
-    every j in 0..i { @players[i].name != @players[j].name }
-  }
+  claim has_no_repeats(@names())
   // Nobody changes seats, and the host's choices stand.
   claim every method {
     @names() == (old self).names()
@@ -93,10 +91,16 @@ pub spec fn Game.is_deserted(self) -> Bool {
   every player in @players { player.level is not none or player.is_away }
 }
 
-pub fn are_distinct(names: [Text]) -> Bool {
+pub spec fn has_no_repeats(names: [Text]) -> Bool {
   every i in 0..names.size {
     every j in 0..i { names[i] != names[j] }
   }
+}
+
+fn are_distinct(names: [Text]) -> Bool {
+  claim result == has_no_repeats(names)
+
+  every i in 0..names.size { not names[..i].has(names[i]) }
 }
 
 pub type Refusal =

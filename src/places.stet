@@ -1,12 +1,6 @@
 // The proof that coming and going never take more places than the room has. Nothing here runs.
 part of room
 
-spec fn has_no_repeats(names: [Text]) -> Bool {
-  every i in 0..names.size {
-    every j in 0..i { names[i] != names[j] }
-  }
-}
-
 // A player who comes back takes the place that was kept for them. Anyone else takes a new one.
 proof fn entering_takes_one_place(here: [Text], seated: [Text], name: Text) {
   claim if has_no_repeats(seated) and not here.has(name) {

@@ -7,7 +7,7 @@ import shared_state { SharedState, Table, Tx, Visitor }
 import tasks
 import ./command { Command }
 import ./computer
-import ./game { Game, Level, Progress, Setup }
+import ./game { Game, Level, Progress, Setup, has_no_repeats }
 import ./move { Move, Request }
 import ./view
 
@@ -69,24 +69,39 @@ spec fn places_taken(here: [Text], seated: [Text]) -> Int {
 }
 
 spec fn Room.is_in_order(self) -> Bool {
-  @names.size <= 32
-    and places_taken(@names, @seated()) <= 32
-    and (every i in 0..@names.size {
-      every j in 0..i { @names[i] != @names[j] }
-    })
-    // A game never waits for someone who has left.
-    and (if @is_playing() and @game is some(current) {
-      every player in current.players { player.is_away or @names.has(player.name) }
-    })
-    // The computer plays just the seats of its own players, who are never here without a person.
-    and @computers.size <= 4
+  has_no_repeats(@names)
+    and @is_within_capacity()
+    and @has_marked_leavers_away()
+    and @has_computers_in_order()
+    and @is_timed_fairly()
+    and @waits_only_for_people()
+}
+
+spec fn Room.is_within_capacity(self) -> Bool {
+  @names.size <= 32 and places_taken(@names, @seated()) <= 32
+}
+
+// A game never waits for someone who has left.
+spec fn Room.has_marked_leavers_away(self) -> Bool {
+  if @is_playing() and @game is some(current) {
+    every player in current.players { player.is_away or @names.has(player.name) }
+  }
+}
+
+spec fn Room.has_computers_in_order(self) -> Bool {
+  @computers.size <= 4
+    // They're in the room, and never without a person.
     and (every name, _ in @computers { @names.has(name) })
     and (@names.is_empty() or any name in @names { not @computers.has(name) })
-    and (if @is_playing() and @game is some(current) {
+    // The computer plays just the seats of its own players.
+    and if @is_playing() and @game is some(current) {
       every player in current.players { player.level == @computers.get(player.name) }
-    })
-    and @is_timed_fairly()
-    and (every name, _ in @return_deadlines { @names.has(name) and not @computers.has(name) })
+    }
+}
+
+// Whoever has time to come back is a person who still counts as here.
+spec fn Room.waits_only_for_people(self) -> Bool {
+  every name, _ in @return_deadlines { @names.has(name) and not @computers.has(name) }
 }
 
 // A turn is timed just when it's a person's, and there's another person to keep waiting.
