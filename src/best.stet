@@ -100,7 +100,7 @@ spec fn kind_of(game: Game, word: Str) -> Kind {
   Kind { size: word.size, worth: worth_of(game, word) }
 }
 
-// These are places in the host's list, in order, and each has an unclaimed word of this kind.
+// These are indexes in the host's list, in order, and each has an unclaimed word of this kind.
 spec fn are_of_kind(game: Game, orders: [Size], kind: Kind) -> Bool {
   (every i in 0..orders.size {
     every j in 0..i { orders[j] < orders[i] }

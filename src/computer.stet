@@ -16,7 +16,7 @@ table allows(level: Level, score: Int) -> Bool {
   _       | _     => false
 }
 
-// `order` is the word's place in the host's list. A tightening comes after every word.
+// `order` is the word's index in the host's list. A tightening comes after every word.
 data Rank { score: Int, ring_size: Int, order: Int }
 
 fn Rank.beats(self, other: Rank) -> Bool {
@@ -116,7 +116,7 @@ fn Search.try_claiming(edit self, word: Str, order: Size) {
   }
 }
 
-// `orders` has the places in the host's list of some words of one kind. Of those that fit a gap,
+// `orders` has the indexes in the host's list of some words of one kind. Of those that fit a gap,
 // only the first could be the best.
 fn Search.try_writing(edit self, orders: [Size], kind: Kind, gaps: [Gap]) {
   proved require are_of_kind(@game, orders, kind), are_gaps_of(gaps, @game.board)

@@ -1,5 +1,5 @@
 // The state that all connections share: who is here, what each has yet to be sent, and the game.
-part places, thinking
+part capacity, thinking
 
 import cores
 import rate_limit { Bucket, BucketLimit }
@@ -18,7 +18,7 @@ const time_to_come_back = 20s      // for a player whose connection is lost
 const clock_tick = 1s
 
 // How many lines about coming and going one member is sent. That's under 8 KB a second.
-const visit_news_limit = BucketLimit { n: 100, per: 1s, burst: 100 }
+const presence_news_limit = BucketLimit { n: 100, per: 1s, burst: 100 }
 
 const output_added = tasks.Notify.new()
 const turn_changed = tasks.Notify.new()
@@ -29,7 +29,7 @@ pub shared port Shared = SharedState<Room>
 pub type Outbox {
   pub readonly text: Text = "",
   pub readonly is_last: Bool = false,
-  visit_news: Bucket,  // what they have left of `visit_news_limit`
+  presence_news: Bucket,  // what they have left of `presence_news_limit`
 }
 
 pub type TurnTime = Duration where it >= 1s
@@ -63,8 +63,8 @@ spec fn Room.seated(self) -> [Text] {
   if @is_playing() and @game is some(current) { current.names() } else { [] }
 }
 
-// Everyone who's here has a place, and so does each player who has left.
-spec fn places_taken(here: [Text], seated: [Text]) -> Int {
+// Everyone who's here has a slot, and so does each player who has left.
+spec fn slots_taken(here: [Text], seated: [Text]) -> Int {
   here.size + seated.count(name => not here.has(name))
 }
 
@@ -78,7 +78,7 @@ spec fn Room.is_in_order(self) -> Bool {
 }
 
 spec fn Room.is_within_capacity(self) -> Bool {
-  @names.size <= 32 and places_taken(@names, @seated()) <= 32
+  @names.size <= 32 and slots_taken(@names, @seated()) <= 32
 }
 
 // A game never waits for someone who has left.
@@ -246,7 +246,7 @@ pub fn Room.take_outbox(edit self, name: Str) -> Outbox {
   claim identical(self, Room { ..old self, outboxes: @outboxes })
 
   edit outbox = @outboxes.at_to_edit(name)
-  replace(edit outbox, Outbox { visit_news: outbox.visit_news })
+  replace(edit outbox, Outbox { presence_news: outbox.presence_news })
 }
 
 pub fn Room.tell(edit self, edit tx: Tx, name: Str, message: Str) {
@@ -267,13 +267,13 @@ fn Room.tell_everyone(edit self, edit tx: Tx, message: Str) {
 
 // Announces that someone has come or gone. Anyone can cause these lines without end, so each member
 // only gets so many, apart from those that answer a command that they typed.
-fn Room.tell_of_visit(edit self, edit tx: Tx, message: Str, typed_by: Str? = none) {
+fn Room.tell_of_presence(edit self, edit tx: Tx, message: Str, typed_by: Str? = none) {
   claim identical(self, Room { ..old self, outboxes: @outboxes })
 
   now = Clock.monotonic()
   for name in @people() {
     if name == typed_by
-        or @outboxes.at_to_edit(name).visit_news.try_take(visit_news_limit, now) is :allowed {
+        or @outboxes.at_to_edit(name).presence_news.try_take(presence_news_limit, now) is :allowed {
       @tell(edit tx, name, message)
     }
   }
@@ -292,7 +292,7 @@ pub fn Room.enter(edit self, edit tx: Tx, name: Str) -> Entry {
   claim (result == :entered)
     == ((old @return_deadlines).has(name)
       or (not (old @names).has(name)
-        and ((old self).seated().has(name) or places_taken(old @names, (old self).seated()) < 32)))
+        and ((old self).seated().has(name) or slots_taken(old @names, (old self).seated()) < 32)))
   claim @names
     == if result == :entered and not (old @return_deadlines).has(name) {
       old @names + [name]
@@ -318,13 +318,13 @@ pub fn Room.enter(edit self, edit tx: Tx, name: Str) -> Entry {
   is_expected = @return_deadlines.has(name)
   if not is_expected {
     if @names.has(name) { return :name_taken }
-    if not @has_place_for(name) { return :room_full }
+    if not @has_slot_for(name) { return :room_full }
   }
 
-  proof entering_takes_one_place(@names, @seated(), name)
-  @tell_of_visit(edit tx, "{name} is here.")
+  proof entering_takes_one_slot(@names, @seated(), name)
+  @tell_of_presence(edit tx, "{name} is here.")
   if is_expected { @stop_waiting_for(name) } else { @names.push(name) }
-  @outboxes.put(name, Outbox { visit_news: Bucket.full(visit_news_limit, Clock.monotonic()) })
+  @outboxes.put(name, Outbox { presence_news: Bucket.full(presence_news_limit, Clock.monotonic()) })
   @tell(edit tx, name, "Welcome, {name}. Type help for the rules.")
   @set_away(edit tx, name, false)
   @update_clock()
@@ -332,9 +332,9 @@ pub fn Room.enter(edit self, edit tx: Tx, name: Str) -> Entry {
   :entered
 }
 
-// Until a game ends, the place of each player who has left it is kept for them.
-fn Room.has_place_for(self, name: Str) -> Bool {
-  claim result == (@seated().has(name) or places_taken(@names, @seated()) < 32)
+// Until a game ends, the slot of each player who has left it is kept for them.
+fn Room.has_slot_for(self, name: Str) -> Bool {
+  claim result == (@seated().has(name) or slots_taken(@names, @seated()) < 32)
 
   seated = @seated_names()
   seated.has(name) or @names.size + seated.count(other => not @names.has(other)) < max_members
@@ -366,7 +366,7 @@ pub fn Room.lose_connection(edit self, edit tx: Tx, name: Str, now: MonotonicTim
 
   if not @seated_names().has(name) { return @leave(edit tx, name) }
   @return_deadlines[name] = now + time_to_come_back
-  @tell_of_visit(
+  @tell_of_presence(
     edit tx,
     "{name} has lost the connection, and has {time_to_come_back.seconds()} seconds to come back.",
   )
@@ -397,11 +397,11 @@ pub fn Room.leave(edit self, edit tx: Tx, name: Str) {
     @has_same_turn(old self)
   }
 
-  proof leaving_takes_no_place(@names, @seated(), name)
+  proof leaving_takes_no_slot(@names, @seated(), name)
   @names.retain(other => other != name)
   @stop_waiting_for(name)
   @outboxes.remove(name)
-  @tell_of_visit(edit tx, "{name} has left.")
+  @tell_of_presence(edit tx, "{name} has left.")
   @set_away(edit tx, name, true)
   if @people().is_empty() {
     @names.clear()
@@ -491,10 +491,10 @@ fn Room.invite(edit self, edit tx: Tx, name: Str, level: Level, typed_by: Str) {
   @check_between_games()
   if @names.has(name) { fail Refusal.name_taken }
   if @computers.size >= max_computers { fail Refusal.too_many_computers }
-  if not @has_place_for(name) { fail Refusal.room_full }
+  if not @has_slot_for(name) { fail Refusal.room_full }
   @names.push(name)
   @computers[name] = level
-  @tell_of_visit(edit tx, "{name} is here, played by the computer ({level.name}).", typed_by)
+  @tell_of_presence(edit tx, "{name} is here, played by the computer ({level.name}).", typed_by)
 }
 
 fn Room.dismiss(edit self, edit tx: Tx, name: Str, typed_by: Str) {
@@ -503,7 +503,7 @@ fn Room.dismiss(edit self, edit tx: Tx, name: Str, typed_by: Str) {
   @check_between_games()
   if @computers.swap_remove(name) is none { fail Refusal.no_such_computer }
   @names.retain(other => other != name)
-  @tell_of_visit(edit tx, "{name} has left.", typed_by)
+  @tell_of_presence(edit tx, "{name} has left.", typed_by)
 }
 
 // Everyone who's here plays, in the order that they came. Each game, the next of them goes first.
