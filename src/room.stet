@@ -1,5 +1,5 @@
 // The state that all connections share: who is here, what each has yet to be sent, and the game.
-part room/outboxes, capacity, thinking
+part room/capacity, room/outboxes, room/presence, room/reconnecting, thinking
 
 import cores
 import rate_limit { Bucket, BucketLimit }
@@ -11,9 +11,7 @@ import ./game { Game, Level, Progress, Setup, has_no_repeats }
 import ./move { Move, Request }
 import ./view
 
-pub const max_members = 32
 pub const max_computers = 4
-const time_to_come_back = 20s  // for a player whose connection is lost
 const clock_tick = 1s
 
 const turn_changed = tasks.Notify.new()
@@ -46,16 +44,6 @@ pub type Room {
 
 spec fn Room.is_playing(self) -> Bool { @game is some(current) and current.progress.ending is none }
 
-// The players of any game that's under way, whether or not they're here.
-spec fn Room.seated(self) -> [Text] {
-  if @is_playing() and @game is some(current) { current.names() } else { [] }
-}
-
-// Everyone who's here has a slot, and so does each player who has left.
-spec fn slots_taken(here: [Text], seated: [Text]) -> Int {
-  here.size + seated.count(name => not here.has(name))
-}
-
 spec fn Room.is_in_order(self) -> Bool {
   has_no_repeats(@names)
     and @is_within_capacity()
@@ -63,17 +51,6 @@ spec fn Room.is_in_order(self) -> Bool {
     and @has_computers_in_order()
     and @is_timed_fairly()
     and @waits_only_for_people()
-}
-
-spec fn Room.is_within_capacity(self) -> Bool {
-  @names.size <= 32 and slots_taken(@names, @seated()) <= 32
-}
-
-// A game never waits for someone who has left.
-spec fn Room.has_marked_leavers_away(self) -> Bool {
-  if @is_playing() and @game is some(current) {
-    every player in current.players { player.is_away or @names.has(player.name) }
-  }
 }
 
 spec fn Room.has_computers_in_order(self) -> Bool {
@@ -85,11 +62,6 @@ spec fn Room.has_computers_in_order(self) -> Bool {
     and if @is_playing() and @game is some(current) {
       every player in current.players { player.level == @computers.get(player.name) }
     }
-}
-
-// Whoever has time to come back is a person who still counts as here.
-spec fn Room.waits_only_for_people(self) -> Bool {
-  every name, _ in @return_deadlines { @names.has(name) and not @computers.has(name) }
 }
 
 // A turn is timed just when it's a person's, and there's another person to keep waiting.
@@ -152,27 +124,6 @@ spec fn Room.has_played(self, was: Game, name: Str, move: Move) -> Bool {
     }
 }
 
-// Any game that was under way now has this person as away, or as here, and the rest as they were.
-spec fn Room.has_marked(self, before: Room, name: Str, is_away: Bool) -> Bool {
-  if before.is_playing() and before.game is some(was) {
-    @game is some(now)
-      and now.players.size == was.players.size
-      and every seat, player in now.players {
-        is_named = player.name == name and player.level is none
-        player.is_away == if is_named { is_away } else { was.players[seat].is_away }
-      }
-  }
-}
-
-// Everyone else who had lost their connection has as long to come back as they had.
-spec fn Room.waits_as_before_except_for(self, before: Room, name: Str) -> Bool {
-  every other: Text {
-    if other != name {
-      @return_deadlines.get(other) == before.return_deadlines.get(other)
-    }
-  }
-}
-
 // The first turn passes fairly from the latest game's first player to this member.
 spec fn Room.may_go_first(self, name: Str) -> Bool {
   last = @game else return name == @names[0]
@@ -230,131 +181,6 @@ fn Room.people(self) -> List<Text> {
   claim result.is_empty() == every name in @names { @computers.has(name) }
 
   @names.filter(name => not @computers.has(name))
-}
-
-pub type Entry = entered | name_taken | room_full
-
-pub fn Room.enter(edit self, edit tx: Tx, name: Str) -> Entry {
-  claim (result == :entered)
-    == ((old @return_deadlines).has(name)
-      or (not (old @names).has(name)
-        and ((old self).seated().has(name) or slots_taken(old @names, (old self).seated()) < 32)))
-  claim @names
-    == if result == :entered and not (old @return_deadlines).has(name) {
-      old @names + [name]
-    } else {
-      old @names
-    }
-
-  claim @waits_as_before_except_for(old self, name) and not @return_deadlines.has(name)
-  claim identical(@computers, old @computers)
-  claim @has_same_standing(old self) and @has_same_turn(old self)
-  claim if result == :entered { @has_marked(old self, name, false) }
-
-  // Whoever has come or gone, a player is never shut out of their own game.
-  claim if (old self).is_in_order() and (old self).is_playing() and old @game is some(was) {
-    if was.names().has(name) { result != :room_full and @names.has(name) }
-  }
-
-  // Coming back in time leaves the turn's clock as it was, whether or not it was running.
-  claim if (old self).is_in_order() and (old @return_deadlines).has(name) {
-    @turn_deadline == old @turn_deadline
-  }
-
-  is_expected = @return_deadlines.has(name)
-  if not is_expected {
-    if @names.has(name) { return :name_taken }
-    if not @has_slot_for(name) { return :room_full }
-  }
-
-  proof entering_takes_one_slot(@names, @seated(), name)
-  @tell_of_presence(edit tx, "{name} is here.")
-  if is_expected { @stop_waiting_for(name) } else { @names.push(name) }
-  @outboxes.put(name, Outbox { presence_news: Bucket.full(presence_news_limit, Clock.monotonic()) })
-  @tell(edit tx, name, "Welcome, {name}. Type help for the rules.")
-  @set_away(edit tx, name, false)
-  @update_clock()
-  @show_board(edit tx, name)
-  :entered
-}
-
-// Until a game ends, the slot of each player who has left it is kept for them.
-fn Room.has_slot_for(self, name: Str) -> Bool {
-  claim result == (@seated().has(name) or slots_taken(@names, @seated()) < 32)
-
-  seated = @seated_names()
-  seated.has(name) or @names.size + seated.count(other => not @names.has(other)) < max_members
-}
-
-fn Room.seated_names(self) -> List<Text> {
-  claim result == @seated()
-
-  current = @game_under_way() else return []
-  current.players.map(player => player.name)
-}
-
-// The connection has ended, other than by `quit`.
-pub fn Room.lose_connection(edit self, edit tx: Tx, name: Str, now: MonotonicTime) {
-  require @names.has(name), not @computers.has(name)
-
-  // A player in a game that's under way loses nothing yet. Anyone else leaves.
-  claim if (old self).seated().has(name) {
-    @return_deadlines.get(name) == now + 20s and identical(self, Room {
-      ..old self,
-      outboxes: @outboxes,
-      return_deadlines: @return_deadlines,
-    })
-  } else {
-    not @names.has(name) and @has_same_standing(old self)
-  }
-
-  claim @waits_as_before_except_for(old self, name)
-
-  if not @seated_names().has(name) { return @leave(edit tx, name) }
-  @return_deadlines[name] = now + time_to_come_back
-  @tell_of_presence(
-    edit tx,
-    "{name} has lost the connection, and has {time_to_come_back.seconds()} seconds to come back.",
-  )
-}
-
-fn Room.stop_waiting_for(edit self, name: Str) {
-  @return_deadlines.retain((other, _) => other != name)
-}
-
-pub fn Room.leave(edit self, edit tx: Tx, name: Str) {
-  require not @computers.has(name)
-  claim not @names.has(name) and @has_same_standing(old self)
-  claim @waits_as_before_except_for(old self, name) and not @return_deadlines.has(name)
-
-  // The computer players go with the last person.
-  claim if any other in old @names { other != name and not (old @computers).has(other) } {
-    @names == (old @names).filter(other => other != name) and identical(@computers, old @computers)
-  } else {
-    @names.is_empty() and @computers.is_empty()
-  }
-
-  claim @has_marked(old self, name, true)
-  claim if (old self).is_playing()
-      and @game is some(now)
-      and (now.is_deserted() or ((old self).is_turn_of(name) and (old self).is_persons_turn())) {
-    @has_ended_turn(old self)
-  } else {
-    @has_same_turn(old self)
-  }
-
-  proof leaving_takes_no_slot(@names, @seated(), name)
-  @names.retain(other => other != name)
-  @stop_waiting_for(name)
-  @outboxes.remove(name)
-  @tell_of_presence(edit tx, "{name} has left.")
-  @set_away(edit tx, name, true)
-  if @people().is_empty() {
-    @names.clear()
-    @computers.clear()
-  }
-
-  @update_clock()
 }
 
 // Why the room refuses a command. A game has its own reasons, and view.stet words both kinds.
@@ -525,17 +351,6 @@ fn Room.pass(edit self, edit tx: Tx, name: Str) {
   @announce(edit tx, "{name} passes.")
 }
 
-fn Room.set_away(edit self, edit tx: Tx, name: Str, is_away: Bool) {
-  edit current = @game_under_way() else return
-  before = current.progress
-  current.set_away(name, is_away)
-  if current.progress == before { return }
-
-  // The last person to go may end the game in a computer player's turn.
-  was_own_turn = current.players[before.seat].name == name
-  @announce(edit tx, if was_own_turn { "{name}'s turn is skipped." } else { none })
-}
-
 fn Room.show_board(edit self, edit tx: Tx, name: Str) { @tell(edit tx, name, @board_text()) }
 
 // Tells everyone what ended the last turn and how the game stands now, and times the next turn.
@@ -599,37 +414,6 @@ fn Room.end_late_turn(edit self, edit tx: Tx, now: MonotonicTime) {
   name = current.current_player().name
   current.set_away(name, true)
   @announce(edit tx, "{name} ran out of time, and is skipped until they type a command.")
-}
-
-// Those who lost their connection and aren't back in time leave, and no other person does.
-fn Room.end_late_returns(edit self, edit tx: Tx, now: MonotonicTime) {
-  claim if (old self).is_in_order() { @is_in_order() }
-  claim @has_same_standing(old self)
-  claim every name in old @names {
-    if not (old @computers).has(name) {
-      @names.has(name)
-        == if (old @return_deadlines).get(name) is some(deadline) { now < deadline } else { true }
-    }
-  }
-
-  claim every name, deadline in old @return_deadlines {
-    if now < deadline { @return_deadlines.get(name) == deadline }
-  }
-
-  claim if every _, deadline in old @return_deadlines { now < deadline } {
-    identical(self, old self)
-  }
-
-  late = @return_deadlines.keys().filter(name => now >= @return_deadlines[name])
-  for at, name in late {
-    invariant every other in old @names {
-      if not (old @computers).has(other) {
-        not @computers.has(other) and @names.has(other) == not late[..at].has(other)
-      }
-    }
-
-    @leave(edit tx, name)
-  }
 }
 
 pub fn run_clock() {
