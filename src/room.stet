@@ -1,5 +1,12 @@
 // The state that all connections share: who is here, what each has yet to be sent, and the game.
-part room/capacity, room/outboxes, room/presence, room/reconnecting, thinking
+part room/capacity
+part room/outboxes
+part room/presence
+part room/reconnecting
+part room/starting
+part room/turn_clock
+part room/turns
+part thinking
 
 import cores
 import rate_limit { Bucket, BucketLimit }
@@ -14,11 +21,7 @@ import ./view
 pub const max_computers = 4
 const clock_tick = 1s
 
-const turn_changed = tasks.Notify.new()
-
 pub shared port Shared = SharedState<Room>
-
-pub type TurnTime = Duration where it >= 1s
 
 pub type Room {
   setup: Setup,
@@ -64,95 +67,8 @@ spec fn Room.has_computers_in_order(self) -> Bool {
     }
 }
 
-// A turn is timed just when it's a person's, and there's another person to keep waiting.
-spec fn Room.is_timed_fairly(self) -> Bool {
-  (@turn_deadline is not none) == (@is_persons_turn() and people_among(@names, @computers) > 1)
-}
-
 spec fn people_among(names: [Text], computers: Map<Text, Level>) -> Int {
   names.count(name => not computers.has(name))
-}
-
-spec fn Room.is_persons_turn(self) -> Bool {
-  @is_playing() and @game is some(current) and current.players[current.progress.seat].level is none
-}
-
-// The room has the same game as before, with the same ring, words, scores and broken-up words.
-spec fn Room.has_same_standing(self, before: Room) -> Bool {
-  match before.game {
-    some(was) => @game is some(now)
-      and now.board == was.board
-      and now.names() == was.names()
-      and now.scores() == was.scores()
-      and now.histories() == was.histories()
-    none => @game is none
-  }
-}
-
-spec fn Room.is_turn_of(self, name: Str) -> Bool {
-  @game is some(current) and current.turn_refusal(name) is none
-}
-
-// The turn is where it was, and has no more time than it had.
-spec fn Room.has_same_turn(self, before: Room) -> Bool {
-  (if before.game is some(was) { @game is some(now) and now.progress == was.progress })
-    and if before.turn_deadline is not none and @turn_deadline is not none {
-      @turn_deadline == before.turn_deadline
-    }
-}
-
-spec fn Room.has_ended_turn(self, before: Room) -> Bool {
-  before.game is some(was) and @game is some(now) and now.has_ended_turn(was.progress)
-}
-
-// This player's move has been made and scored, and their turn is over. It's the one rule for people
-// and for computer players.
-spec fn Room.has_played(self, was: Game, name: Str, move: Move) -> Bool {
-  @game is some(now)
-    and now.board.follows(was.board, move, was.progress.limit)
-    and now.has_ended_turn(Progress { ..was.progress, has_anyone_moved: true })
-    and was.board.judge(move, was.progress.limit, was.history_of(name)) is :legal(_, score)
-    and now.players.size == was.players.size
-    and every seat, player in now.players {
-      earlier = was.players[seat]
-      if player.name == name {
-        player.score == earlier.score + score
-          and player.history.follows(earlier.history, was.board.ring, now.board.ring)
-      } else {
-        player.score == earlier.score and player.history == earlier.history
-      }
-    }
-}
-
-// The first turn passes fairly from the latest game's first player to this member.
-spec fn Room.may_go_first(self, name: Str) -> Bool {
-  last = @game else return name == @names[0]
-  last_first = last.players[0].name
-
-  // Nobody goes first twice running, unless they're alone.
-  (name != last_first or @names.size == 1)
-    and if @names.find(last_first) is some(at) {
-      name == @names[(at + 1) % @names.size]
-    } else {
-      // With them gone, nobody who's still here from that game is passed over.
-      every seat, player in last.players {
-        if @names.has(player.name) {
-          any earlier in 0..=seat { last.players[earlier].name == name }
-        }
-      }
-    }
-}
-
-// There's a new game, for everyone who's here in the order that they came, from its first player.
-// Nobody has broken anything up in it.
-spec fn Room.has_started_fairly(self, before: Room) -> Bool {
-  @is_playing()
-    and @game is some(now)
-    and (every history in now.histories() {
-      every word: Text { not history.has_broken_up(word) }
-    })
-    and before.may_go_first(now.players[now.progress.seat].name)
-    and any at in 0..@names.size { now.names() == @names[at..] + @names[..at] }
 }
 
 fn Room.new(take setup: Setup, turn_time: TurnTime) -> Room {
@@ -171,10 +87,6 @@ pub fn new(take setup: Setup, turn_time: TurnTime) -> SharedState<Room> {
 fn Room.game_under_way(self) -> edit Game? {
   if edit @game is some(latest) and not latest.is_over() { latest } else { none }
 }
-
-// How long a member may send nothing. It's never less than a full room's slowest round, so that a
-// player can wait for their turn, and then use all of it.
-pub fn Room.max_silence(self) -> Duration { max(2h, (@turn_time + clock_tick) * max_members) }
 
 fn Room.people(self) -> List<Text> {
   claim result.size == people_among(@names, @computers)
@@ -278,52 +190,11 @@ fn Room.dismiss(edit self, edit tx: Tx, name: Str, typed_by: Str) {
   @tell_of_presence(edit tx, "{name} has left.", typed_by)
 }
 
-// Everyone who's here plays, in the order that they came. Each game, the next of them goes first.
-fn Room.start(edit self, edit tx: Tx, name: Str) {
-  claim if (old self).is_in_order() { @is_in_order() }
-
-  @check_between_games()
-  first = @next_to_go_first()
-  @game = Game(@setup, @names[first..] + @names[..first], @games_started, @computers)
-  @games_started += 1
-  @announce(
-    edit tx,
-    "{name} starts a game. The allowed length shrinks by {@setup.shrink} each round, and a turn may take {@turn_time}.",
-  )
-}
-
-// Where in `names` the next game's first player is.
-fn Room.next_to_go_first(self) -> Size {
-  require @names.size > 0
-  claim result < @names.size
-  claim if @is_in_order() { @may_go_first(@names[result]) }
-
-  last = @game else return 0
-  if @names.find(last.players[0].name) is some(at) { return (at + 1) % @names.size }
-
-  // The last game's first player has left, so it's whoever was next in that game and is still here.
-  for player in last.players {
-    if @names.find(player.name) is some(at) { return at }
-  }
-
-  0
-}
-
 // Someone who can't move now is told so, whatever words they named.
 fn Room.move_for(self, name: Str, request: Request) -> Move {
   current = @game else fail Refusal.no_game
   current.check_turn(name)
   current.move_for(request)
-}
-
-fn Room.play(edit self, edit tx: Tx, name: Str, move: Move) {
-  claim if (old self).is_in_order() { @is_in_order() }
-
-  edit current = @game else fail Refusal.no_game
-  before = current.board
-  history = current.history_of(name)
-  score = current.play(name, move)
-  @announce(edit tx, view.move_made(name, move, before, history, score))
 }
 
 fn Room.preview(edit self, edit tx: Tx, name: Str, request: Request) {
@@ -343,77 +214,11 @@ fn Room.show_words(edit self, edit tx: Tx, name: Str, containing: Str) {
   @tell(edit tx, name, view.word_list(unclaimed))
 }
 
-fn Room.pass(edit self, edit tx: Tx, name: Str) {
-  claim if (old self).is_in_order() { @is_in_order() }
-
-  edit current = @game else fail Refusal.no_game
-  current.pass(name)
-  @announce(edit tx, "{name} passes.")
-}
-
 fn Room.show_board(edit self, edit tx: Tx, name: Str) { @tell(edit tx, name, @board_text()) }
-
-// Tells everyone what ended the last turn and how the game stands now, and times the next turn.
-fn Room.announce(edit self, edit tx: Tx, news: Text?) {
-  claim identical(self, Room { ..old self, outboxes: @outboxes, turn_deadline: @turn_deadline })
-  claim @is_timed_fairly()
-
-  @turn_deadline = none
-  @update_clock()
-  @tell_everyone(
-    edit tx,
-    if news is some(text) { "{text}\n{@board_text()}" } else { @board_text() },
-  )
-  tx.wake_all(turn_changed)
-}
 
 fn Room.board_text(self) -> Text {
   current = @game else return "No game has started. Type start when everyone is here."
   "{view.picture(current)}\n{view.status(current)}"
-}
-
-// The clock only runs in a person's turn, while there's another person to keep waiting.
-fn Room.update_clock(edit self) {
-  claim identical(self, Room { ..old self, turn_deadline: @turn_deadline })
-  claim @is_timed_fairly()
-  claim if old @turn_deadline is not none and @turn_deadline is not none {
-    @turn_deadline == old @turn_deadline
-  }
-
-  is_timed = @people().size > 1
-    and @game_under_way() is some(current)
-    and current.current_player().level is none
-  @turn_deadline = if is_timed {
-    @turn_deadline else (Clock.monotonic() + @turn_time)
-  } else {
-    none
-  }
-}
-
-fn Room.end_late_turn(edit self, edit tx: Tx, now: MonotonicTime) {
-  claim identical(self, Room {
-    ..old self,
-    outboxes: @outboxes,
-    game: @game,
-    turn_deadline: @turn_deadline,
-  })
-
-  claim if (old self).is_in_order() { @is_in_order() }
-  claim @has_same_standing(old self)
-  claim if old @turn_deadline is some(deadline) and now >= deadline {
-    if (old self).is_persons_turn() and old @game is some(was) {
-      @has_ended_turn(old self) and @has_marked(old self, was.players[was.progress.seat].name, true)
-    }
-  } else {
-    identical(self, old self)
-  }
-
-  deadline = @turn_deadline else return
-  if now < deadline { return }
-  edit current = @game else panic("the clock only runs in a game")
-  name = current.current_player().name
-  current.set_away(name, true)
-  @announce(edit tx, "{name} ran out of time, and is skipped until they type a command.")
 }
 
 pub fn run_clock() {
