@@ -1,12 +1,13 @@
 // The state that all connections share: who is here, what each has yet to be sent, and the game.
 part room/capacity
+part room/inviting
 part room/outboxes
 part room/presence
 part room/reconnecting
 part room/starting
+part room/thinking
 part room/turn_clock
 part room/turns
-part thinking
 
 import cores
 import rate_limit { Bucket, BucketLimit }
@@ -18,7 +19,6 @@ import ./game { Game, Level, Progress, Setup, has_no_repeats }
 import ./move { Move, Request }
 import ./view
 
-pub const max_computers = 4
 const clock_tick = 1s
 
 pub shared port Shared = SharedState<Room>
@@ -54,17 +54,6 @@ spec fn Room.is_in_order(self) -> Bool {
     and @has_computers_in_order()
     and @is_timed_fairly()
     and @waits_only_for_people()
-}
-
-spec fn Room.has_computers_in_order(self) -> Bool {
-  @computers.size <= 4
-    // They're in the room, and never without a person.
-    and (every name, _ in @computers { @names.has(name) })
-    and (@names.is_empty() or any name in @names { not @computers.has(name) })
-    // The computer plays just the seats of its own players.
-    and if @is_playing() and @game is some(current) {
-      every player in current.players { player.level == @computers.get(player.name) }
-    }
 }
 
 spec fn people_among(names: [Text], computers: Map<Text, Level>) -> Int {
@@ -167,27 +156,6 @@ pub fn Room.obey(edit self, edit tx: Tx, name: Str, command: Command) {
 
 fn Room.check_between_games(self) {
   if @game_under_way() is not none { fail Refusal.game_under_way }
-}
-
-fn Room.invite(edit self, edit tx: Tx, name: Str, level: Level, typed_by: Str) {
-  claim if (old self).is_in_order() and not (old @names).is_empty() { @is_in_order() }
-
-  @check_between_games()
-  if @names.has(name) { fail Refusal.name_taken }
-  if @computers.size >= max_computers { fail Refusal.too_many_computers }
-  if not @has_slot_for(name) { fail Refusal.room_full }
-  @names.push(name)
-  @computers[name] = level
-  @tell_of_presence(edit tx, "{name} is here, played by the computer ({level.name}).", typed_by)
-}
-
-fn Room.dismiss(edit self, edit tx: Tx, name: Str, typed_by: Str) {
-  claim if (old self).is_in_order() { @is_in_order() }
-
-  @check_between_games()
-  if @computers.swap_remove(name) is none { fail Refusal.no_such_computer }
-  @names.retain(other => other != name)
-  @tell_of_presence(edit tx, "{name} has left.", typed_by)
 }
 
 // Someone who can't move now is told so, whatever words they named.
