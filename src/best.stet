@@ -11,11 +11,11 @@ spec fn score_of(game: Game, move: Move) -> Int {
 
 spec fn size_after(game: Game, move: Move) -> Int { game.board.ring_after(move).size }
 
-// A word from the list with no other letters, or with none at all as in `add WORD`, or one piece.
+// A word from the list that's written with no other letters or claimed by a bare add, or one piece.
 spec fn is_plain(game: Game, move: Move) -> Bool {
   match move {
-    :add(word, place, letters) =>
-      game.setup.words.all.has(word) and (letters == word or (letters == "" and place == :after(1)))
+    :add(word, _, letters) =>
+      game.setup.words.all.has(word) and (letters == word or move == bare_add_of(word))
     :tighten(pieces) => pieces.size == 1
   }
 }
@@ -76,7 +76,7 @@ spec fn Search.covers(self, move: Move, order: Size) -> Bool {
 }
 
 spec fn Search.covers_word(self, word: Str, order: Size) -> Bool {
-  @covers(:add(word, :after(1), ""), order)
+  @covers(bare_add_of(word), order)
     and every place: Place { @covers(:add(word, place, word), order) }
 }
 

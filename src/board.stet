@@ -2,7 +2,7 @@
 part naming, rotation, untouched
 
 import ./history { History }
-import ./move { Move, Piece, Place, Request, Span, inside, outside }
+import ./move { Move, Piece, Place, Request, Span, bare_add_of, inside, outside }
 import ./ring {
   can_read, chained, closed, is_readable, is_repeated, onward, reads_at, rotate, rotated,
 }

@@ -74,7 +74,7 @@ fn parse_add(parts: [Str]) -> Request? {
   word = try parts.first()
   if not is_letters(word) { return none }
   match parts[1..] {
-    [] => :add(word, :after(1), "")  // Writing nothing claims a word that's already there.
+    [] => Request.bare_add(word)
     ["after", target] => parse_add_after(word, target, word)
     ["after", target, letters] => parse_add_after(word, target, try parse_letters(letters))
     [span] => :add(word, :over(try parse_span(span)), word)

@@ -3,7 +3,7 @@ part best
 
 import ./game { Game, Level }
 import ./gaps { Gap, are_gaps_of, fits, gaps_of, replaces }
-import ./move { Move, Place, Span, outside }
+import ./move { Move, Place, Span, bare_add_of, outside }
 import ./ring { can_read, is_readable, reads_at, stretches }
 import ./shelf { Shelf }
 import ./words { max_word_size }
@@ -72,7 +72,7 @@ fn Search.try_adds(edit self) {
   var kinds = Map<Kind, List<Size>>()
   for order, word in list.all {
     invariant @follows(old self)
-    invariant every done in 0..order { @covers(:add(list.all[done], :after(1), ""), done) }
+    invariant every done in 0..order { @covers(bare_add_of(list.all[done]), done) }
     invariant every kind, orders in kinds {
       are_of_kind(@game, orders, kind) and every done in orders { done < order }
     }
@@ -86,8 +86,9 @@ fn Search.try_adds(edit self) {
     is_on_ring = on_ring.has(word.bytes)
     if is_on_ring { @try_claiming(word, order) }
 
-    // Writing nothing only turns the ring, so it can't claim a word that isn't there.
-    prove @covers(:add(word, :after(1), ""), order) by {
+    // A bare add only turns the ring to start after letter 1, so it can't claim a word that isn't
+    // there.
+    prove @covers(bare_add_of(word), order) by {
       ring.rotation_keeps_words(@game.board.ring, 1, word.bytes)
     }
 
@@ -109,10 +110,10 @@ fn Search.try_adds(edit self) {
 
 fn Search.try_claiming(edit self, word: Str, order: Size) {
   proved require @game.setup.words.all.get(order) == word, is_readable(@game.board.ring, word.bytes)
-  claim @follows(old self) and @covers(:add(word, :after(1), ""), order)
+  claim @follows(old self) and @covers(bare_add_of(word), order)
 
   if @would_keep(Rank { score: 0, ring_size: @game.board.ring.size, order }) {
-    @offer(:add(word, :after(1), ""), order)
+    @offer(Move.bare_add(word), order)
   }
 }
 

@@ -41,7 +41,7 @@ test "a ring that's too long has one round in which to be tightened" {
   // One letter less isn't enough.
   pieces = [span(1, 7), span(13, 15), span(8, 12)]
   expect game.play("ann", :tighten(pieces)) == 1
-  expect game.play("bob", :add("pen", :after(1), "")) fails :illegal(:too_long(14))
+  expect game.play("bob", Move.bare_add("pen")) fails :illegal(:too_long(14))
   game.pass_round()
   expect game.progress.ending == :too_long
   expect game.pass("cy") fails :game_over

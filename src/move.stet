@@ -22,6 +22,25 @@ pub type Request =
   | add_after(word: Text, named: Text, letters: Text)
   | tighten(pieces: List<Piece>)
 
+// A bare add is `add WORD` with no place, which claims a word that's already there. It's made as an
+// add that writes nothing. After any letter would do for that, and every ring has a letter 1.
+const bare_place = Place.after(1)
+
+pub fn Move.bare_add(word: Str) -> Move {
+  claim result == bare_add_of(word)
+
+  :add(word, bare_place, "")
+}
+
+pub fn Request.bare_add(word: Str) -> Request {
+  claim result is :add(same, place, letters) and Move.add(same, place, letters) == bare_add_of(word)
+
+  :add(word, bare_place, "")
+}
+
+// What claims mean by a bare add. It has its own 1, so that a slip in the code can't change it.
+pub spec fn bare_add_of(word: Str) -> Move { :add(word, :after(1), "") }
+
 pub fn Span.is_on(self, ring_size: Size) -> Bool {
   1 <= @first <= ring_size and 1 <= @last <= ring_size
 }

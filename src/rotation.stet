@@ -119,7 +119,7 @@ pub proof fn rotation_changes_no_named_move(
   }
 }
 
-// `add WORD` has no number to change, so it's the very same move on both rings. It leaves each as
+// A bare add has no number to change, so it's the very same move on both rings. It leaves each as
 // it was, so that's all that differs in the verdict.
 pub proof fn rotation_changes_no_bare_add(
   board: Board,
@@ -132,7 +132,7 @@ pub proof fn rotation_changes_no_bare_add(
   require 0 <= turn < board.ring.size
   require turned.ring == rotated(board.ring, turn), turned.claimed == board.claimed
 
-  spec move = Move.add(word, :after(1), "")
+  spec move = bare_add_of(word)
   claim match board.judge(move, limit, history) {
     :legal(_, score) => turned.judge(move, limit, history) is :legal(_, other) and other == score
     :refused(reason) => turned.judge(move, limit, history) == :refused(reason)

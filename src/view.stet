@@ -132,7 +132,7 @@ table cause(ending: Ending) -> Str {
 // The line that a player would type to make this move.
 pub fn typed(move: Move) -> Text {
   match move {
-    :add(word, :after(1), "") => "add {word}"
+    :add(word, _, _) if move == Move.bare_add(word) => "add {word}"
     :add(word, place, written) => {
       at = match place {
         :after(position) => "after {position}"
