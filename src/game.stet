@@ -161,8 +161,11 @@ pub fn Game.check_turn(self, name: Str) fails Refusal {
   if @current_player().name != name { fail Refusal.not_your_turn }
 }
 
-fn Game.is_on_list(self, move: Move) -> Bool {
-  if move is :add(word, _, _) { @setup.words.all.has(word) } else { true }
+// The refusals that come before any about the ring or the words that a move names.
+fn Game.early_refusal(self, added_word: Str?) -> Refusal? {
+  if @is_over() { return :game_over }
+  if added_word is some(word) and not @setup.words.all.has(word) { return :not_on_list }
+  none
 }
 
 // Why this player can't take a turn now, if they can't.
@@ -241,13 +244,7 @@ pub fn Game.move_for(self, request: Request) -> Move fails Refusal {
     :repeated(named) => :repeated(named)
   }
 
-  // There's no move to judge, but these two refusals still come first.
-  if @is_over() { fail Refusal.game_over }
-  if request is :add_after(word, _, _) and not @setup.words.all.has(word) {
-    fail Refusal.not_on_list
-  }
-
-  fail refusal
+  fail @early_refusal(request.added_word()) else refusal
 }
 
 // Makes the move, ends the turn, and returns the move's score.
@@ -291,7 +288,7 @@ pub fn Game.play(edit self, name: Str, move: Move) -> Int fails Refusal {
   }
 
   @check_turn(name)
-  if not @is_on_list(move) { fail Refusal.not_on_list }
+  if @early_refusal(move.added_word()) is some(refusal) { fail refusal }
   edit player = @players[@progress.seat]
   before = @board.ring
   score = @board.play(move, @progress.limit, player.history) catch refusal {
@@ -308,7 +305,7 @@ pub fn Game.play(edit self, name: Str, move: Move) -> Int fails Refusal {
 pub fn Game.would_accept(self, move: Move) -> Bool {
   claim result == (@move_refusal(move) is none)
 
-  not @is_over() and @is_on_list(move) and @board.judge(move, @progress.limit) is :legal(_, _)
+  @early_refusal(move.added_word()) is none and @board.judge(move, @progress.limit) is :legal(_, _)
 }
 
 // Returns the board and the score that the move would give this person now, whoever's turn it is.
@@ -322,8 +319,7 @@ pub fn Game.preview(self, name: Str, move: Move) -> (Board, Int) fails Refusal {
     @board.judge(move, @progress.limit, @history_of(name)) is :legal(_, score) and result.1 == score
   }
 
-  if @is_over() { fail Refusal.game_over }
-  if not @is_on_list(move) { fail Refusal.not_on_list }
+  if @early_refusal(move.added_word()) is some(refusal) { fail refusal }
   var draft = @board
   score = draft.play(move, @progress.limit, @history_of(name)) catch refusal {
     fail Refusal.illegal(refusal)

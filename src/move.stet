@@ -41,6 +41,14 @@ pub fn Request.bare_add(word: Str) -> Request {
 // What claims mean by a bare add. It has its own 1, so that a slip in the code can't change it.
 pub spec fn bare_add_of(word: Str) -> Move { :add(word, :after(1), "") }
 
+pub fn Move.added_word(self) -> Str? {
+  if self is :add(word, _, _) { word } else { none }
+}
+
+pub fn Request.added_word(self) -> Str? {
+  if self is :add(word, _, _) | :add_after(word, _, _) { word } else { none }
+}
+
 pub fn Span.is_on(self, ring_size: Size) -> Bool {
   1 <= @first <= ring_size and 1 <= @last <= ring_size
 }
