@@ -62,9 +62,12 @@ spec fn is_same_request(a: Request, b: Request, ring_size: Int, turn: Int) -> Bo
   match a {
     :add(word, place, written) => {
       b is :add(other_word, other_place, other_written)
-        and other_word == word
-        and other_written == written
-        and is_same_place(place, other_place, ring_size, turn)
+        and is_same_move(
+          :add(word, place, written),
+          :add(other_word, other_place, other_written),
+          ring_size,
+          turn,
+        )
     }
     :add_after(_, _, _) => b == a
     :tighten(pieces) => {
@@ -79,7 +82,8 @@ spec fn is_same_request(a: Request, b: Request, ring_size: Int, turn: Int) -> Bo
   }
 }
 
-pub proof fn rotation_changes_no_named_move(
+// The same goes for a move as it's typed, with numbers, named words or both.
+pub proof fn rotation_changes_no_request(
   board: Board,
   turned: Board,
   turn: Int,
