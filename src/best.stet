@@ -60,7 +60,7 @@ spec fn Search.has_reached(self, score: Int, ring_size: Int, order: Int) -> Bool
 }
 
 // The search is about the same turn, and its best move has got no worse.
-spec fn Search.follows(self, earlier: Search) -> Bool {
+spec fn Search.is_no_worse_than(self, earlier: Search) -> Bool {
   identical(@game, earlier.game)
     and @level == earlier.level
     and if earlier.best is some(was) {

@@ -62,7 +62,7 @@ pub fn choose(game: Game, level: Level) -> Move? {
 }
 
 fn Search.try_adds(edit self) {
-  claim @follows(old self)
+  claim @is_no_worse_than(old self)
   claim every order, word in @game.setup.words.all { @covers_word(word, order) }
 
   list = @game.setup.words
@@ -71,7 +71,7 @@ fn Search.try_adds(edit self) {
   broken_up = @game.current_player().history.all_broken_up(max_word_size)
   var kinds = Map<Kind, List<Size>>()
   for order, word in list.all {
-    invariant @follows(old self)
+    invariant @is_no_worse_than(old self)
     invariant every done in 0..order { @covers(bare_add_of(list.all[done]), done) }
     invariant every kind, orders in kinds {
       are_of_kind(@game, orders, kind) and every done in orders { done < order }
@@ -99,7 +99,7 @@ fn Search.try_adds(edit self) {
   gaps = gaps_of(@game.board)
   spec before_writing = self
   for kind, orders in kinds {
-    invariant @follows(before_writing)
+    invariant @is_no_worse_than(before_writing)
     invariant every done, theirs in kinds {
       if not _rest.has(done) { @covers_writing(theirs) }
     }
@@ -110,7 +110,7 @@ fn Search.try_adds(edit self) {
 
 fn Search.try_claiming(edit self, word: Str, order: Size) {
   proved require @game.setup.words.all.get(order) == word, is_readable(@game.board.ring, word.bytes)
-  claim @follows(old self) and @covers(bare_add_of(word), order)
+  claim @is_no_worse_than(old self) and @covers(bare_add_of(word), order)
 
   if @would_keep(Rank { score: 0, ring_size: @game.board.ring.size, order }) {
     @offer(Move.bare_add(word), order)
@@ -121,12 +121,12 @@ fn Search.try_claiming(edit self, word: Str, order: Size) {
 // only the first could be the best.
 fn Search.try_writing(edit self, orders: [Size], kind: Kind, gaps: [Gap]) {
   proved require are_of_kind(@game, orders, kind), are_gaps_of(gaps, @game.board)
-  claim @follows(old self) and @covers_writing(orders)
+  claim @is_no_worse_than(old self) and @covers_writing(orders)
 
   size = @game.board.ring.size
   shelf = Shelf(orders.map(order => @game.setup.words.all[order]), kind.size)
   for i, gap in gaps {
-    invariant @follows(old self)
+    invariant @is_no_worse_than(old self)
     invariant every done in gaps[..i] { @covers_gap(orders, done) }
 
     prove every order in orders {
@@ -157,20 +157,23 @@ fn Search.try_writing(edit self, orders: [Size], kind: Kind, gaps: [Gap]) {
 // The pieces from each letter go from longest to shortest, so a word that one loses is nearly
 // always lost by the next too, which is much quicker to see than a whole verdict.
 fn Search.try_tightenings(edit self) {
-  claim @follows(old self) and @covers_pieces_before(@game.board.ring.size + 1)
+  claim @is_no_worse_than(old self) and @covers_pieces_before(@game.board.ring.size + 1)
 
   size = @game.board.ring.size
   for first in 1..size + 1 {
-    invariant @follows(old self) and @covers_pieces_before(first)
+    invariant @is_no_worse_than(old self) and @covers_pieces_before(first)
 
-    for step in 0..size {
-      invariant every last in 1..=size {
-        if last < first and last >= first - step or last >= first and last >= first - step + size {
-          @covers_piece(first, last)
-        }
-      }
+    // The pieces that cross the join are longer than those that don't.
+    for last in reverse 1..first {
+      invariant every done in last..first { @covers_piece(first, done) }
 
-      last = if step < first - 1 { first - 1 - step } else { first - 1 - step + size }
+      @try_piece(first, last)
+    }
+
+    for last in reverse first..size + 1 {
+      invariant every done in 1..first { @covers_piece(first, done) }
+      invariant every done in last..size + 1 { @covers_piece(first, done) }
+
       @try_piece(first, last)
     }
   }
@@ -178,7 +181,7 @@ fn Search.try_tightenings(edit self) {
 
 fn Search.try_piece(edit self, first: Int, last: Int) {
   require 1 <= first <= @game.board.ring.size, 1 <= last <= @game.board.ring.size
-  claim @follows(old self) and @covers_piece(first, last)
+  claim @is_no_worse_than(old self) and @covers_piece(first, last)
 
   move = Move.tighten([Span { first, last }])
   order = @game.setup.words.all.size
@@ -192,7 +195,7 @@ fn Search.try_piece(edit self, first: Int, last: Int) {
 // Keeps the move if it's legal, within the level, and the best so far.
 fn Search.offer(edit self, move: Move, order: Size) {
   proved require is_plain(@game, move), order_of(@game, move) <= order
-  claim @follows(old self) and @covers(move, order)
+  claim @is_no_worse_than(old self) and @covers(move, order)
 
   match @game.board.judge(move, @game.progress.limit, @game.current_player().history) {
     :legal(next, score) => {

@@ -71,7 +71,7 @@ pub fn Shelf.first_completing(self, rest: [u8], wanted: [Text]) -> Size? {
       left.has(at) == (0 <= at < @words.size and completes(@words[at].bytes, rest, wanted[..i]))
     }
 
-    left = @giving(left, rest, other.bytes)
+    left = @words_making_readable(left, rest, other.bytes)
     if left.is_empty() { return none }
   }
 
@@ -79,7 +79,7 @@ pub fn Shelf.first_completing(self, rest: [u8], wanted: [Text]) -> Size? {
 }
 
 // Those of `among` that let `other` be read, when they're written in front of `rest`.
-fn Shelf.giving(self, among: BitSet, rest: [u8], other: [u8]) -> BitSet {
+fn Shelf.words_making_readable(self, among: BitSet, rest: [u8], other: [u8]) -> BitSet {
   proved require every at: Int {
     if among.has(at) { 0 <= at < @words.size }
   }
@@ -97,14 +97,16 @@ fn Shelf.giving(self, among: BitSet, rest: [u8], other: [u8]) -> BitSet {
           and any done in 0..start { reads_at(@words[at].bytes + rest, other, done) })
     }
 
-    if @rest_agrees(rest, other, start) { found.add_all(@agreeing(among, rest.size, other, start)) }
+    if @rest_matches_at(rest, other, start) {
+      found.add_all(@words_matching_at(among, rest.size, other, start))
+    }
   }
 
   found
 }
 
 // Reading `other` from `start`, the letters that fall in `rest` are right.
-fn Shelf.rest_agrees(self, rest: [u8], other: [u8], start: Size) -> Bool {
+fn Shelf.rest_matches_at(self, rest: [u8], other: [u8], start: Size) -> Bool {
   require start < @size + rest.size, other.size <= @size + rest.size
   claim result == every i in 0..other.size {
     position = onward(@size + rest.size, start, i)
@@ -120,7 +122,13 @@ fn Shelf.rest_agrees(self, rest: [u8], other: [u8], start: Size) -> Bool {
 }
 
 // Those of `among` for which the other letters, which fall in the word itself, are right.
-fn Shelf.agreeing(self, among: BitSet, rest_size: Size, other: [u8], start: Size) -> BitSet {
+fn Shelf.words_matching_at(
+  self,
+  among: BitSet,
+  rest_size: Size,
+  other: [u8],
+  start: Size,
+) -> BitSet {
   require start < @size + rest_size, other.size <= @size + rest_size
   proved require every at: Int {
     if among.has(at) { 0 <= at < @words.size }
