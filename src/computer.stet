@@ -165,12 +165,14 @@ fn Search.try_tightenings(edit self) {
 
     // The pieces that cross the join are longer than those that don't.
     for last in reverse 1..first {
+      invariant @is_no_worse_than(old self) and @covers_pieces_before(first)
       invariant every done in last..first { @covers_piece(first, done) }
 
       @try_piece(first, last)
     }
 
     for last in reverse first..size + 1 {
+      invariant @is_no_worse_than(old self) and @covers_pieces_before(first)
       invariant every done in 1..first { @covers_piece(first, done) }
       invariant every done in last..size + 1 { @covers_piece(first, done) }
 
