@@ -49,8 +49,8 @@ test "it passes sooner than score less than nothing" {
   expect choose(game, :hard) is none
 }
 
-// The rest of this file compares the search with a slow model, which types `try` for every plain
-// move that the ticket lists.
+// The rest of this file compares the search with a slow model, which tries every plain move:
+// `add WORD`, `add WORD after N`, `add WORD A-B` and `tighten A-B`.
 
 fn plain_lines(list: [Text], ring_size: Size) -> List<(Text, Int)> {
   var lines = List<(Text, Int)>()

@@ -1,13 +1,14 @@
-// The proof that nobody can farm points by changing the ring and changing it back. Nothing here
-// runs.
+// The proof that nobody can farm points by changing the ring and changing it back. It's an ordinary
+// function because it makes real moves on a game, which a `proof fn` can't edit. Nothing calls it,
+// and it's only here for its claim, so keep it though `stet check --unused` lists it.
 part of game
 
 // Anything that can happen in a game while only one player moves.
-pub type Event = play(Move) | pass(name: Text) | set_away(name: Text, is_away: Bool)
+type Event = play(Move) | pass(name: Text) | set_away(name: Text, is_away: Bool)
 
 // However many moves it takes, and whichever way round the ring ends up, bringing it back to what
 // it was gains the player nothing.
-pub fn round_trip_gains_nothing(edit game: Game, seat: Size, events: [Event]) {
+fn round_trip_gains_nothing(edit game: Game, seat: Size, events: [Event]) {
   proved require seat < game.players.size
   claim every turn in 0..(old game).board.ring.size {
     if game.board.ring == rotated((old game).board.ring, turn) {
