@@ -1,44 +1,20 @@
-// Times a computer player on the built server, with the longest ring and 300,000 words.
-import exec
-import io
-import net
+// Times a computer player on the built server, with the longest ring and 300,000 random words,
+// and checks that people are answered while it thinks.
 import random
-import settings
-import unix
-
-type Client { socket: net.Conn, unread: List<u8> = [] }
+import ./harness { Client, Server }
 
 fn main() {
-  program = Env.get("PROGRAM") else panic("PROGRAM isn't set")
-  port = settings.port("PORT") else panic("PORT isn't set")
-
   var rng = random.new(1), drawn = Set<Text>()
   while drawn.size < 300_000 {
     drawn.add(List.filled_by(3 + rng.below(7), _ => u8(97 + rng.below(26))).utf8_lossy())
   }
 
   list = drawn.keys()
-  io.save("words.txt", list.join("\n"))
-  arguments: List<Text> = [
-    "--listen",
-    "127.0.0.1:{port}",
-    "--words",
-    "words.txt",
-    "--length",
-    "200",
-    "--shrink",
-    "1",
-  ]
-  :started(server) = exec.start(exec.any_program(program, arguments), exec.Start {
-    output: :pipe,
-    error: :inherit,
-  }) else panic("the server didn't start")
+  server = Server.start_largest(list)
 
-  if Exec.stream(server, :output)?.next() is none { panic("the server didn't start") }
-
-  var ann = Client { socket: net.connect("127.0.0.1", port) }
+  var ann = server.connect()
   var board = ann.ask("ann\ninvite rex hard\nstart", "It's ann's turn.")
-  var cy = Client { socket: net.connect("127.0.0.1", port) }
+  var cy = server.connect()
   _ = cy.ask("cy", "It's ann's turn.")
 
   var long_words = list.filter(word => word.size == 9), is_filled = false, early_answers = 0
@@ -48,7 +24,7 @@ fn main() {
     move = if is_filled {
       "pass"
     } else {
-      ann.find_add(long_words.pop() else panic("no words"), ring)
+      find_add(edit ann, long_words.pop() else panic("no words"), ring)
     }
 
     _ = ann.ask(move, "It's rex's turn.")
@@ -77,7 +53,7 @@ fn main() {
   _ = cy.ask("quit", "Goodbye.")
   _ = ann.read_until("cy has left.")
   _ = ann.ask("start", "It's rex's turn.")
-  var dee = Client { socket: net.connect("127.0.0.1", port) }
+  var dee = server.connect()
   _ = dee.ask("dee", "Scores: ")
   _ = ann.ask("quit", "Goodbye.")
   _ = dee.read_until("Game over: all the players are away.")
@@ -85,39 +61,20 @@ fn main() {
   if opening.contains("rex plays") { panic("rex moved in a game that was over") }
   if not dee.ask("pass", "It's dee's turn.").contains("rex plays") { panic("rex didn't move") }
 
-  // On Windows, :term is a kill. Elsewhere the server has to stop cleanly while rex is thinking.
+  // The server has to stop cleanly while rex is thinking.
   _ = dee.ask("pass", "It's rex's turn.")
-  stopped = exec.stop(server, :term, 10s)
-  if stopped is not :exited(0) and Process.system() is not :windows {
-    panic("the server didn't stop cleanly")
-  }
+  server.stop()
 }
 
 // Squeezes the word in, followed by any letters that the claimed words need to have repeated.
-fn Client.find_add(edit self, word: Str, ring: Str) -> Text {
+fn find_add(edit client: Client, word: Str, ring: Str) -> Text {
   for repeated in 0..=7 {
     for position in max(repeated, 1)..=ring.size {
       move = "add {word} after {position} {word}{ring[position - repeated..position]}"
-      if @ask("try {move}\nwho", "Here: ").contains("That would score") { return move }
+      client.send("try {move}")
+      if client.read_until_any(["That would score", "Refused: "]).ends_with("score") { return move }
     }
   }
 
   panic("the word fits nowhere")
-}
-
-fn Client.ask(edit self, lines: Str, expected: Str) -> Text {
-  @socket.add("{lines}\n".bytes)
-  @read_until(expected)
-}
-
-// Returns what's been sent, up to the end of the expected text.
-fn Client.read_until(edit self, expected: Str) -> Text {
-  loop {
-    if @unread.find_bytes(expected) is some(at) {
-      rest = @unread.split_off(at + expected.size)
-      return replace(edit @unread, rest).utf8_lossy()
-    }
-
-    @unread.extend(@socket.next() else panic("the server hung up before an expected reply"))
-  }
 }

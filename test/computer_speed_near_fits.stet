@@ -1,10 +1,7 @@
 // Times a computer player on the built server, with lists of 300,000 words that nearly fit in many
 // places on the ring.
-import exec
-import io
-import net
 import random
-import settings
+import ./harness { Client, Server }
 
 const list_size = 300_000
 const letters = "abcdefghijklmnopqrstuvwxyz"
@@ -49,26 +46,8 @@ fn numeral(number: Size, digits: Size) -> Text {
 // Has people chain `count` words like aaaaaaabaaaaaaa into a ring, and returns the news of rex's
 // turn after that. The list has those words, and then the others.
 fn turn_after(count: Size, others: [Text], level: Str) -> Text {
-  program = Env.get("PROGRAM") else panic("PROGRAM isn't set")
-  port = settings.port("PORT") else panic("PORT isn't set")
   chain = List.filled_by(count, i => "aaaaaaa{numeral(i, 1)}aaaaaaa")
-  io.save("words.txt", (chain + others).join("\n"))
-  arguments: List<Text> = [
-    "--listen",
-    "127.0.0.1:{port}",
-    "--words",
-    "words.txt",
-    "--length",
-    "200",
-    "--shrink",
-    "1",
-  ]
-  :started(server) = exec.start(exec.any_program(program, arguments), exec.Start {
-    output: :pipe,
-    error: :inherit,
-  }) else panic("the server didn't start")
-
-  if Exec.stream(server, :output)?.next() is none { panic("the server didn't start") }
+  server = Server.start_largest(chain + others)
 
   // The last word ends with the letters that the first begins with.
   var moves = List<Text>()
@@ -78,33 +57,22 @@ fn turn_after(count: Size, others: [Text], level: Str) -> Text {
   }
 
   if moves.is_empty() { moves.push("pass") }
-  var clients = List<net.Conn>()
+  var clients = List<Client>()
   for i in 0..moves.size {
-    clients.push(net.connect("127.0.0.1", port))
-    _ = ask(clients[i], "p{i}", "Type start")
+    clients.push(server.connect())
+    _ = clients[i].ask("p{i}", "Type start")
   }
 
-  _ = ask(clients[0], "invite rex {level}\nstart", "It's p0's turn.")
-  for i in 0..moves.size - 1 { _ = ask(clients[i], moves[i], "It's p{i + 1}'s turn.") }
-  last = clients[moves.size - 1]
-  _ = ask(last, "who", "Here: ")
+  _ = clients[0].ask("invite rex {level}\nstart", "It's p0's turn.")
+  for i in 0..moves.size - 1 { _ = clients[i].ask(moves[i], "It's p{i + 1}'s turn.") }
+  edit last = clients[moves.size - 1]
+  _ = last.ask("who", "Here: ")
 
   began = Clock.monotonic()
-  news = ask(last, moves[moves.size - 1], "It's p0's turn.")
+  news = last.ask(moves[moves.size - 1], "It's p0's turn.")
   took = Clock.monotonic() - began
   Log.line("{took} as {level}, with {count} on the ring and words like {others[0]}")
   if took > 5s { panic("rex took too long") }
-  _ = exec.stop(server, :term, 10s)
+  server.stop()
   news
-}
-
-fn ask(client: net.Conn, lines: Str, expected: Str) -> Text {
-  client.add("{lines}\n".bytes)
-  var heard = List<u8>()
-  while not heard.contains(expected) {
-    heard.extend(client.next() else panic("the server hung up before an expected reply"))
-    if heard.contains("Refused") { panic("a move was refused") }
-  }
-
-  heard.utf8_lossy()
 }
