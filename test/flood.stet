@@ -1,8 +1,7 @@
 // Has people come and go as fast as they can on the built server, beside a player on a slow link.
-import exec
 import net
-import settings
 import tasks
+import ./harness { Client, Server }
 
 const flood_time = 5s
 const bytes_per_tenth = 5000  // 50 KB a second
@@ -10,49 +9,43 @@ const bytes_per_tenth = 5000  // 50 KB a second
 type Flood = visits | returns | invitations
 
 fn main() {
-  program = Env.get("PROGRAM") else panic("PROGRAM isn't set")
-  port = settings.port("PORT") else panic("PORT isn't set")
   for flood in Flood.all {
-    arguments: List<Text> = ["--listen", "127.0.0.1:{port}"]
-    :started(server) = exec.start(exec.any_program(program, arguments), exec.Start {
-      output: :pipe,
-      error: :inherit,
-    }) else panic("the server didn't start")
-
-    if Exec.stream(server, :output)?.next() is none { panic("the server didn't start") }
-
-    ann = enter(port, "ann")
-    bob = enter(port, "bob")
-    if flood is not :invitations { ask(ann, "start", "It's ann's turn.") }
-    if flood is :returns { Net.close(bob) }
+    server = Server.start()
+    var ann = enter(server, "ann")
+    var bob = enter(server, "bob")
+    if flood is not :invitations { _ = ann.ask("start", "It's ann's turn.") }
+    if flood is :returns { Net.close(bob.socket) }
 
     end = Clock.monotonic() + flood_time
     _ = tasks.all(
-      () => read_slowly(ann, end),
       () => {
         while Clock.monotonic() < end {
           match flood {
-            :visits => _ = enter(port, "abcdefghijklmnop")
-            :returns => _ = enter(port, "bob")
+            :visits => _ = enter(server, "abcdefghijklmnop")
+            :returns => _ = enter(server, "bob")
             :invitations =>
-              ask(bob, "invite abcdefghijklmnop\ndismiss abcdefghijklmnop", "has left.")
+              _ = bob.ask("invite abcdefghijklmnop\ndismiss abcdefghijklmnop", "has left.")
           }
         }
       },
+      () => read_slowly(ann, end),
     )
 
-    _ = exec.stop(server, :term, 10s)
+    server.stop()
   }
 }
 
 // Asks `who` again each time that it's answered.
-fn read_slowly(client: net.Conn, end: MonotonicTime) {
+fn read_slowly(client: Client, end: MonotonicTime) {
   while Clock.monotonic() < end {
-    client.add("who\n".bytes)
+    client.send("who")
     asked = Clock.monotonic()
     var heard = List<u8>()
     while not heard.contains("Here: ann, bob") {
-      if Net.read(client, edit heard, bytes_per_tenth) is not :ok(_) { panic("ann was thrown out") }
+      if Net.read(client.socket, edit heard, bytes_per_tenth) is not :ok(_) {
+        panic("ann was thrown out")
+      }
+
       if Clock.monotonic() - asked > 2s { panic("ann was kept waiting behind the news") }
       _ = tasks.sleep(100ms)
     }
@@ -60,26 +53,11 @@ fn read_slowly(client: net.Conn, end: MonotonicTime) {
 }
 
 // The name is still taken if the server hasn't yet seen its last connection end.
-fn enter(port: net.Port, name: Str) -> net.Conn {
-  client = net.connect("127.0.0.1", port)
-  Net.reset_on_close(client)  // Otherwise closed connections would use up the machine's ports.
-  client.add("{name}\n".bytes)
-  var heard = List<u8>()
-  while not heard.contains("Welcome") {
-    heard.extend(client.next() else panic("the server hung up on a newcomer"))
-    if heard.contains("Try another.") {
-      heard.clear()
-      client.add("{name}\n".bytes)
-    }
-  }
-
-  client
-}
-
-fn ask(client: net.Conn, lines: Str, expected: Str) {
-  client.add("{lines}\n".bytes)
-  var heard = List<u8>()
-  while not heard.contains(expected) {
-    heard.extend(client.next() else panic("the server hung up before an expected reply"))
+fn enter(server: Server, name: Str) -> Client {
+  var client = server.connect()
+  Net.reset_on_close(client.socket)  // Otherwise closed connections would use up the ports.
+  loop {
+    client.send(name)
+    if client.read_until_any(["Welcome", "Try another."]).ends_with("Welcome") { return client }
   }
 }
