@@ -39,7 +39,6 @@ None.
 ## Other rules that a player would notice
 
 ### Starting a game
-- The host is whoever starts the server. It has one room, with one game at a time.
 - The first game's ring is the first word of the list, the second game's is the second, and so on.
   That word counts as claimed, and scores for nobody.
 - Everyone in the room at `start` plays, in the order that they came, and each game the next of them
@@ -48,7 +47,6 @@ None.
 
 ### The ring
 - A word may cross the join, but it can't use a letter twice, so `onion` can't be read on `oni`.
-- A short stretch means that a move replaces at most 8 letters, and writes at most 16.
 - If the allowed length shrinks below the ring's, nothing is cut off. Until the ring fits, every
   move has to shorten it.
 - A tightened ring's two ends aren't overlapped so far that its longest word wouldn't fit.
@@ -59,7 +57,7 @@ None.
 ### Scores
 - A wasteful move scores less than nothing. A player may pad the ring at their own cost, for a
   friend to score.
-- A tie is shared.
+- A tie is shared, and a finished game's ring and scores don't change.
 - A word that a player's own earlier move made appear still counts as already there. Only the move
   that claims a word can score for its overlap.
 - A player breaks up a word when it's readable just before their add or tightening, and not just
@@ -87,7 +85,8 @@ None.
 
 ### Time limits
 - A player who runs out of time is skipped until they type a command, which a mistyped line isn't,
-  or connect again. The clock doesn't run for someone who's the only person in the room.
+  or connect again. The clock doesn't run for someone who's the only person in the room, and no
+  command restarts it within a turn.
 - A client may be silent for a minute until it has a name. After that it may be silent for two
   hours, or for as long as 32 turns can take if that's longer, even halfway through a line.
 - A connection is closed after falling 256 KB or a minute behind in reading.
@@ -99,8 +98,8 @@ None.
   He isn't sent what he missed. Each new drop has its own 20 seconds.
 - He counts as here for those 20 seconds even if the game ends meanwhile, so `start` seats him, and
   no computer player can take his name.
-- A name is free again once its owner has gone. A player who has left keeps their score, for whoever
-  next gives that name.
+- Leaving in your own turn ends it, as a pass would. A name is free again once its owner has gone,
+  and a player who has left keeps their score, for whoever next gives that name.
 - Each member has their own count of 100 lines a second that say someone is here, has left or has
   lost the connection, computer players included. No other line is left out, and whoever types
   `invite` or `dismiss` always gets its line.

@@ -1,6 +1,6 @@
 // The examples that players are given, in help, in advice and in README.md, work as they say.
 import server/scenarios
-import ../main { enter, expect_move, reply_to, send, start_game, with_server }
+import ../main { enter, expect_move, receive, reply_to, send, start_game, with_server }
 
 test "help's examples do what it says" with scenarios {
   with_server(() => {
@@ -56,23 +56,48 @@ test "the advice on a mistyped move has only moves that work" with scenarios {
   })
 }
 
-test "README's session goes as it says" with scenarios {
+// Copied from README.md. The player types the lines that are marked.
+const first_game = """
+  The Tightening Serpent. What's your name?
+  > ann
+  Welcome, ann. Type help for the rules.
+  No game has started. Type start when everyone is here.
+  > start
+  ann starts a game. The allowed length shrinks by 3 each round, and a turn may take 180s.
+
+  Round 1. The serpent has 7 letters and is allowed 60: 53 to spare.
+
+     1   2   3   4   5   6   7
+     s   e   r   p   e   n   t > ser..
+
+  Ring: serpent
+  Claimed: serpent 1-7
+  Scores: ann 0
+  It's ann's turn.
+  > add toes 7-1
+  ann adds toes, and scores 2.
+
+  Round 2. The serpent has 9 letters and is allowed 57: 48 to spare.
+
+     1   2   3   4   5   6   7   8   9
+     s   e   r   p   e   n   t   o   e > ser..
+
+  Ring: serpentoe
+  Claimed: serpent 1-7, toes 7-1
+  Scores: ann 2
+  It's ann's turn.
+  > add owl after 9
+  Refused: that would lose toes.
+
+  """
+
+test "README's first game goes as it says" with scenarios {
   with_server(() => {
-    start_game(["ann", "bob"])
-    expect send("ann", "add toes 7-1\n") == """
-      ann adds toes, and scores 2.
+    var shown = receive("ann")
+    for line in ["ann", "start", "add toes 7-1", "add owl after 9"] {
+      shown.add("> {line}\n" + send("ann", "{line}\n"))
+    }
 
-      Round 1. The serpent has 9 letters and is allowed 60: 51 to spare.
-
-         1   2   3   4   5   6   7   8   9
-         s   e   r   p   e   n   t   o   e > ser..
-
-      Ring: serpentoe
-      Claimed: serpent 1-7, toes 7-1
-      Scores: ann 2, bob 0
-      It's bob's turn.
-
-      """
-    expect reply_to("bob", "add owl after 9") == "Refused: that would lose toes.\n"
+    expect shown == first_game
   })
 }

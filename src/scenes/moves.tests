@@ -143,3 +143,24 @@ test "a move with several faults is refused for the first, when it's tried too" 
     for line in [move, "try {move}"] { expect reply_to("ann", line) == "Refused: {reason}\n" }
   })
 }
+
+test "a move is announced with the whole board, and whose turn is next" with scenarios {
+  with_server(() => {
+    start_game(["ann", "bob"])
+    expect send("ann", "add toes 7-1\n") == """
+      ann adds toes, and scores 2.
+
+      Round 1. The serpent has 9 letters and is allowed 60: 51 to spare.
+
+         1   2   3   4   5   6   7   8   9
+         s   e   r   p   e   n   t   o   e > ser..
+
+      Ring: serpentoe
+      Claimed: serpent 1-7, toes 7-1
+      Scores: ann 2, bob 0
+      It's bob's turn.
+
+      """
+    expect reply_to("bob", "add owl after 9") == "Refused: that would lose toes.\n"
+  })
+}
