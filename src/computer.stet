@@ -126,7 +126,6 @@ fn Search.try_writing(edit self, orders: [Size], kind: Kind, gaps: [Gap]) {
   size = @game.board.ring.size
   shelf = Shelf(orders.map(order => @game.setup.words.all[order]), kind.size)
   for i, gap in gaps {
-    invariant @is_no_worse_than(old self)
     invariant every done in gaps[..i] { @covers_gap(orders, done) }
 
     prove every order in orders {
@@ -161,11 +160,11 @@ fn Search.try_tightenings(edit self) {
 
   size = @game.board.ring.size
   for first in 1..size + 1 {
+    // Every piece that starts at an earlier letter has been dealt with.
     invariant @is_no_worse_than(old self) and @covers_pieces_before(first)
 
     // The pieces that cross the join are longer than those that don't.
     for last in reverse 1..first {
-      invariant @is_no_worse_than(old self) and @covers_pieces_before(first)
       invariant every done in last..first { @covers_piece(first, done) }
 
       @try_piece(first, last)

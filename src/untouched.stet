@@ -94,8 +94,9 @@ proof fn closing_keeps_word(line: [u8], min_size: Int, word: [u8], start: Int) {
   claim is_readable(closed(line, min_size), word)
   decreases start
 
-  // Past the size of the ring, the line only repeats itself.
   size = closed(line, min_size).size
+
+  // Past the size of the ring, the line only repeats itself.
   prove every i in size..line.size { line[i] == line[i - size] }
   if start >= size { closing_keeps_word(line, min_size, word, start - size) }
 }
